@@ -1,0 +1,26 @@
+test "a score that's on a threshold gets the better verdict" {
+  thresholds = Thresholds { review_from: 2, match_from: 8 }
+  expect thresholds.verdict(1.99) == :nonmatch
+  expect thresholds.verdict(2) == :review
+  expect thresholds.verdict(7.99) == :review
+  expect thresholds.verdict(8) == :match
+}
+
+test "the thresholds make up for the prior odds" {
+  expect thresholds_at(0.2, 0.8, -10) == Thresholds { review_from: 8, match_from: 12 }
+}
+
+test "equal probabilities leave nothing to review" {
+  thresholds = thresholds_at(0.5, 0.5, -3)
+  expect thresholds.verdict(2.99) == :nonmatch
+  expect thresholds.verdict(3) == :match
+}
+
+test "good prior odds alone don't make a match" {
+  expect thresholds_at(0.05, 0.95, 20).verdict(0) == :review
+}
+
+test "any two probabilities give thresholds" (a: Probability, b: Probability, prior: i16) {
+  thresholds = thresholds_at(min(a, b), max(a, b), Bits.units(prior))
+  expect thresholds.verdict(0) != :match
+}
