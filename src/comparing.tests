@@ -1,0 +1,42 @@
+fn within_one(a: Int, b: Int) -> Grade {
+  if a == b { :equal } else if (a - b).abs() == 1 { :close } else { :different }
+}
+
+fn pairs(positions: [(Int, Int)]) -> Set<Pair> {
+  Set.of(positions.map(((left, right)) => Pair { left, right }))
+}
+
+test "each candidate is graded, and an agreement says how common its values are" {
+  left: List<Int?> = [10, 10, 20, none]
+  right: List<Int?> = [10, 11, 20, none]
+  candidates = pairs([(0, 0), (2, 2), (1, 1), (0, 2), (3, 0), (0, 3), (3, 3)])
+  column = compare("year", left, right, candidates, 100, within_one)
+  expect column.findings
+    == [:equal(3), :equal(2), :close(4), :different, :missing, :missing, :missing]
+}
+
+test "a comparison may call two unlike values equal, or say that they're missing" {
+  left: List<Int?> = [1, 1]
+  right: List<Int?> = [2]
+  expect compare("n", left, right, pairs([(0, 0)]), 9, (_, _) => :equal).findings == [:equal(3)]
+
+  unknown = compare("n", left, right, pairs([(0, 0)]), 9, (_, _) => :missing)
+  expect unknown.findings == [:missing] and unknown.others.counts == grades.no_counts
+}
+
+test "in short lists, every pair that isn't a candidate is counted once" {
+  left: List<Int?> = [10, 10, 20, none]
+  right: List<Int?> = [10, 11, none]
+  others = compare("year", left, right, pairs([(0, 0)]), 6, within_one).others
+  expect others == Sample { counts: Counts { equal: 1.0, close: 2.0, different: 2.0 }, scale: 1.0 }
+}
+
+test "in long lists, a sample estimates the counts, even of a field that few records have" {
+  // 1,000 records have the field, and 100 of those hold each digit.
+  values: List<Int?> =
+    List.filled_by(100_000, i => if i % 100 == 0 { some(i / 100 % 10) } else { none })
+  others = compare("digit", values, values, pairs([]), 20_000, within_one).others
+  expect others.scale == 50.0
+  expect (others.counts.equal * others.scale - 100_000.0).abs() < 6_000.0
+  expect (others.counts.close * others.scale - 180_000.0).abs() < 8_000.0
+}
