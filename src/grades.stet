@@ -21,6 +21,18 @@ pub fn Finding.grade(self) -> Grade {
 // One number for each grade that says something about a pair. `missing` doesn't, so it has none.
 pub data ByGrade<T> { equal: T, close: T, different: T }
 
+pub fn ByGrade.map<T, R>(self, f: fn(T) -> R) -> ByGrade<R> {
+  ByGrade { equal: f(@equal), close: f(@close), different: f(@different) }
+}
+
+pub fn ByGrade.zip<T, U, R>(self, other: ByGrade<U>, f: fn(T, U) -> R) -> ByGrade<R> {
+  ByGrade {
+    equal: f(@equal, other.equal),
+    close: f(@close, other.close),
+    different: f(@different, other.different),
+  }
+}
+
 // Counts of pairs. They're fractional, since a pair counts as a match by its probability.
 pub type Counts = ByGrade<F64>
 

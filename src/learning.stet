@@ -1,0 +1,142 @@
+// Estimates how often each grade occurs among true matches and among chance pairs, with no labels.
+//
+// The method is expectation-maximization. Each round uses the rates to work out how likely each
+// candidate is to be a match, and then counts the grades again, with each candidate shared between
+// the matches and the chance pairs by that probability. A pair that isn't a candidate is always a
+// chance pair, which keeps the two classes from trading places.
+import ./bits
+import ./comparing { Column, Sample }
+import ./grades { ByGrade, Counts, Grade }
+
+// The estimate has settled when a round moves no candidate's probability by more than this.
+const tolerance = 1e-6
+
+// These imaginary pairs are added to the real ones, so that no grade is ever taken as certain
+// proof. Those for matches are also the first guess, which is that matches mostly agree.
+const imagined_matches = Counts { equal: 2.0, close: 0.5, different: 0.5 }
+const imagined_chance_pairs = 0.5
+
+// One field's m and u probabilities, among the pairs that aren't missing it. Both are 0 for a grade
+// that its comparison never gave, and neither is for any other.
+pub data Rates { among_matches: ByGrade<F64>, by_chance: ByGrade<F64> }
+
+pub data Estimate {
+  rates: List<Rates>,  // There's one for each field.
+  prior_odds: F64,  // The odds that two records match, if one is picked from each list at random.
+  probabilities: List<F64>,  // There's one for each candidate, which goes by its grades alone.
+  rounds: Size,
+}
+
+// Candidates that have the same grades have the same probability, so each round only has to visit
+// the distinct patterns of grades.
+data Pattern { grades: List<Grade>, pairs: F64 = 0.0, probability: F64 = 0.0 }
+
+// Returns none if the estimate hasn't settled after max_rounds.
+pub fn estimate(
+  columns: [Column],
+  left_size: Size,
+  right_size: Size,
+  max_rounds: Size,
+) -> Estimate? {
+  require not columns.is_empty()
+
+  claim if result is some(learned) { learned.rates.size == columns.size }
+
+  var (patterns, pattern_of) = find_patterns(columns)
+  pair_count = F64(left_size) * F64(right_size)
+
+  // The first guess is half as many matches as there could be, if neither list had duplicates.
+  var matches = F64(min(pattern_of.size, min(left_size, right_size))) / 2.0
+
+  for round in 1..=max_rounds {
+    rates =
+      List.filled_by(columns.size, field => count_rates(patterns, field, columns[field].others))
+    prior_odds = (matches + 0.5) / (pair_count - matches + 0.5)
+    change = update_probabilities(edit patterns, rates, prior_odds)
+
+    // The first round's rates are only a guess, however little it changes.
+    if change <= tolerance and round > 1 {
+      probabilities = pattern_of.map(at => patterns[at].probability)
+      return Estimate { rates, prior_odds, probabilities, rounds: round }
+    }
+
+    matches = patterns.sum(pattern => pattern.pairs * pattern.probability)
+  }
+
+  none
+}
+
+// Returns the distinct patterns, and the position of each candidate's pattern among them.
+fn find_patterns(columns: [Column]) -> (List<Pattern>, List<Int>) {
+  var patterns = List<Pattern>(), pattern_of = List<Int>(), positions = Map<List<Grade>, Int>()
+  for candidate in 0..columns[0].findings.size {
+    row = columns.map(column => column.findings[candidate].grade())
+    position = positions.get_or_insert(row, patterns.size)
+    if position == patterns.size { patterns.push(Pattern { grades: row }) }
+    patterns[position].pairs += 1.0
+    pattern_of.push(position)
+  }
+
+  (patterns, pattern_of)
+}
+
+// This is the expectation step. It returns the most that any probability changed.
+fn update_probabilities(edit patterns: [Pattern], rates: [Rates], prior_odds: F64) -> F64 {
+  weights = rates.map(field => Grade.all.map(grade => field.likelihood_ratio(grade).log2()))
+  var largest_change = 0.0
+  for edit pattern in patterns {
+    // Logarithms are added, since the product of many fields' ratios could overflow.
+    var log_odds = prior_odds.log2()
+    for field, grade in pattern.grades { log_odds += weights[field][Int(grade)] }
+
+    probability = bits.probability(log_odds)
+    largest_change = max(largest_change, (probability - pattern.probability).abs())
+    pattern.probability = probability
+  }
+
+  largest_change
+}
+
+// Returns what a grade multiplies the odds of a match by.
+pub fn Rates.likelihood_ratio(self, grade: Grade) -> F64 {
+  match grade {
+    :equal => ratio(@among_matches.equal, @by_chance.equal)
+    :close => ratio(@among_matches.close, @by_chance.close)
+    // If a field hardly varies, the imagined matches differ on it more often than chance pairs do.
+    // That mustn't turn a difference into evidence for a match.
+    :different => min(ratio(@among_matches.different, @by_chance.different), 1.0)
+    :missing => 1.0
+  }
+}
+
+// Nothing is known about a grade that was never given, so it leaves the odds alone.
+fn ratio(among_matches: F64, by_chance: F64) -> F64 {
+  if by_chance == 0.0 { 1.0 } else { among_matches / by_chance }
+}
+
+// This is the maximization step, for one field.
+fn count_rates(patterns: [Pattern], field: Int, others: Sample) -> Rates {
+  var matches = grades.no_counts
+  var chance = others.counts.map(count => count * others.scale)
+  for pattern in patterns {
+    grades.add(edit matches, pattern.grades[field], pattern.pairs * pattern.probability)
+    grades.add(edit chance, pattern.grades[field], pattern.pairs * (1.0 - pattern.probability))
+  }
+
+  // The imagined chance pairs are scaled like the sample, so that a grade is never thought to be
+  // rarer than the sample could show.
+  imagined_chance = chance.map(_ => imagined_chance_pairs * others.scale)
+  was_given = matches.zip(chance, (a, b) => a + b > 0.0)
+  Rates {
+    among_matches: shares(matches, imagined_matches, was_given),
+    by_chance: shares(chance, imagined_chance, was_given),
+  }
+}
+
+fn shares(real: Counts, imagined: Counts, was_given: ByGrade<Bool>) -> ByGrade<F64> {
+  counts = real
+    .zip(imagined, (a, b) => a + b)
+    .zip(was_given, (count, given) => if given { count } else { 0.0 })
+  total = counts.equal + counts.close + counts.different
+  counts.map(count => if count > 0.0 { count / total } else { 0.0 })
+}

@@ -1,0 +1,72 @@
+import random
+import ./grades { Finding }
+
+const no_others = Sample { counts: grades.no_counts, scale: 1.0 }
+
+// The true rates of equal, close and different, for each of four fields.
+const true_m = [[0.9, 0.07, 0.03], [0.6, 0.3, 0.1], [0.8, 0.05, 0.15], [0.5, 0.1, 0.4]]
+const true_u = [[0.01, 0.04, 0.95], [0.002, 0.008, 0.99], [0.1, 0.2, 0.7], [0.01, 0.01, 0.98]]
+
+// Draws the grades of 40,000 pairs straight from the model. The first 2,000 are matches.
+fn drawn_columns(missing_rate: F64) -> List<Column> {
+  var rng = random.new(7)
+  choices: List<Finding> = [:equal(2), :close(2), :different]
+  List.filled_by(4, field => {
+    findings = List.filled_by(40_000, pair => {
+      rates = if pair < 2000 { true_m[field] } else { true_u[field] }
+      if rng.chance(missing_rate) { return Finding.missing }
+      choices[rng.weighted(rates) else panic("the rates are positive")]
+    })
+
+    Column { name: "field {field}", findings, others: no_others }
+  })
+}
+
+fn settled(columns: [Column], list_size: Size) -> Estimate {
+  estimate(columns, list_size, list_size, 10_000) else panic("it didn't settle")
+}
+
+fn is_near(rates: ByGrade<F64>, truth: [F64], margin: F64) -> Bool {
+  (rates.equal - truth[0]).abs() < margin
+    and (rates.close - truth[1]).abs() < margin
+    and (rates.different - truth[2]).abs() < margin
+}
+
+test "the rates that made the data are recovered, even if some of it is missing" {
+  learned = settled(drawn_columns(each(0.0, 0.3)), 200)
+  expect (learned.probabilities.sum() - 2000.0).abs() < 100.0
+  for field, rates in learned.rates {
+    expect is_near(rates.among_matches, true_m[field], 0.04)
+    expect is_near(rates.by_chance, true_u[field], 0.008)
+  }
+}
+
+test "an estimate that hasn't settled isn't returned" {
+  expect estimate(drawn_columns(0.0), 200, 200, 3) is none
+}
+
+test "the pairs that aren't candidates count as chance pairs" {
+  others = Sample { counts: Counts { equal: 100.0, close: 0.0, different: 9900.0 }, scale: 100.0 }
+  column = Column { name: "code", findings: List.filled(500, Finding.equal(2)), others }
+  learned = settled([column, column, column], 1000)
+  expect is_near(learned.rates[0].by_chance, [0.01, 0.0, 0.99], 0.0001)
+  expect learned.probabilities.all(probability => probability > 0.99)
+}
+
+test "a field that always gets the same grade says nothing" {
+  finding = each(Finding.equal(2), Finding.close(2), Finding.different, Finding.missing)
+  column = Column { name: "country", findings: List.filled(9, finding), others: no_others }
+  expect settled([column], 3).rates[0].likelihood_ratio(each(Grade.all)) == 1.0
+}
+
+test "a difference in a field that hardly varies doesn't count for a match" {
+  others = Sample { counts: Counts { equal: 9990.0, close: 0.0, different: 1.0 }, scale: 1.0 }
+  column = Column { name: "country", findings: [:equal(199), :different], others }
+  expect settled([column], 100).rates[0].likelihood_ratio(:different) == 1.0
+}
+
+test "a thousand fields don't overflow the odds" {
+  others = Sample { counts: Counts { equal: 0.0, close: 0.0, different: 9998.0 }, scale: 1.0 }
+  column = Column { name: "code", findings: [:equal(2), :different], others }
+  expect settled(List.filled(1000, column), 100).probabilities == [1.0, 0.0]
+}
