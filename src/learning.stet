@@ -8,8 +8,10 @@ import ./bits
 import ./comparing { Column, Sample }
 import ./grades { ByGrade, Counts, Grade }
 
-// The estimate has settled when a round moves no candidate's probability by more than this.
-const tolerance = 1e-6
+// The estimate has settled when a round moves the candidates' probabilities by no more than this
+// `distance` in all. That's far less than the data can tell apart. A limit on each probability's
+// own change wouldn't do, since where the data says little they drift for a million rounds.
+const tolerance = 1e-5
 
 // These imaginary pairs are added to the real ones, so that no grade is ever taken as certain
 // proof. Those for matches are also the first guess, which is that matches mostly agree.
@@ -48,10 +50,14 @@ pub fn estimate(
   // The first guess is half as many matches as there could be, if neither list had duplicates.
   var matches = F64(min(pattern_of.size, min(left_size, right_size))) / 2.0
 
+  // One imagined pair keeps the odds from being 0 or infinite. It's split as the first guess is, so
+  // that it doesn't move the odds where the data doesn't.
+  imagined_share = (matches + 0.5) / (pair_count + 1.0)
+
   for round in 1..=max_rounds {
     rates =
       List.filled_by(columns.size, field => count_rates(patterns, field, columns[field].others))
-    prior_odds = (matches + 0.5) / (pair_count - matches + 0.5)
+    prior_odds = (matches + imagined_share) / (pair_count - matches + 1.0 - imagined_share)
     change = update_probabilities(edit patterns, rates, prior_odds)
 
     // The first round's rates are only a guess, however little it changes.
@@ -80,21 +86,27 @@ fn find_patterns(columns: [Column]) -> (List<Pattern>, List<Int>) {
   (patterns, pattern_of)
 }
 
-// This is the expectation step. It returns the most that any probability changed.
+// This is the expectation step. It returns how far the probabilities moved in all.
 fn update_probabilities(edit patterns: [Pattern], rates: [Rates], prior_odds: F64) -> F64 {
   weights = rates.map(field => Grade.all.map(grade => field.likelihood_ratio(grade).log2()))
-  var largest_change = 0.0
+  var change = 0.0
   for edit pattern in patterns {
     // Logarithms are added, since the product of many fields' ratios could overflow.
     var log_odds = prior_odds.log2()
     for field, grade in pattern.grades { log_odds += weights[field][Int(grade)] }
 
     probability = bits.probability(log_odds)
-    largest_change = max(largest_change, (probability - pattern.probability).abs())
+    change += pattern.pairs * distance(pattern.probability, probability)
     pattern.probability = probability
   }
 
-  largest_change
+  change
+}
+
+// The squared Hellinger distance. Added up over the candidates, it's about half of what the
+// expectation step gained in log-likelihood.
+fn distance(p: F64, q: F64) -> F64 {
+  (p.sqrt() - q.sqrt()).powi(2) + ((1.0 - p).sqrt() - (1.0 - q).sqrt()).powi(2)
 }
 
 // Returns what a grade multiplies the odds of a match by.

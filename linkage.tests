@@ -1,0 +1,144 @@
+// Each of a record's three fields is a number, or missing.
+type Record = [Int?; 3]
+
+fn within_one(a: Int, b: Int) -> Grade {
+  if a == b { :equal } else if (a - b).abs() == 1 { :close } else { :different }
+}
+
+fn all_pairs(left_size: Size, right_size: Size) -> List<Pair> {
+  List.filled_by(left_size * right_size, i => Pair { left: i / right_size, right: i % right_size })
+}
+
+fn linked(
+  left: [Record],
+  right: [Record],
+  candidates: [Pair],
+  options: Options = Options {},
+) -> Linkage {
+  var linker = Linker.new(left, right, candidates)
+  for i in 0..3 {
+    linker.compare("field {i}", record => record[i], record => record[i], within_one)
+  }
+
+  linker.link(options)
+}
+
+const twenty: List<Record> = List.filled_by(20, i => [some(i * 10), some(i * 20), some(i * 30)])
+
+test "a list is linked with its own copy" {
+  linkage = linked(twenty, twenty, all_pairs(20, 20))
+  expect linkage.model.fields.map(field => field.name) == ["field 0", "field 1", "field 2"]
+  for decision in linkage.decisions {
+    expect decision.verdict
+      == if decision.pair.left == decision.pair.right { :match } else { :nonmatch }
+  }
+}
+
+test "a pair that's given twice gets one verdict, and counts once" {
+  once = all_pairs(20, 20)
+  expect linked(twenty, twenty, once + once[..30]) == linked(twenty, twenty, once)
+}
+
+test "the decisions with one verdict are listed best first" {
+  var right = copy twenty
+  right[0][1] = none
+  matches = linked(twenty, right, all_pairs(20, 20)).with_verdict(:match)
+  expect matches.size == 20 and matches[19].pair == Pair { left: 0, right: 0 }
+}
+
+test "the options move the thresholds, and leave the scores alone" {
+  usual = linked(twenty, twenty, all_pairs(20, 20))
+  wary = linked(twenty, twenty, all_pairs(20, 20), Options {
+    review_from: 1e-12,
+    match_from: 1.0 - 1e-12,
+  })
+
+  expect wary.with_verdict(:review).size == 400
+  expect wary.decisions.map(each => each.score) == usual.decisions.map(each => each.score)
+  expect (usual.model.probability(usual.model.thresholds.match_from) - 0.95).abs() < 0.001
+  expect (usual.model.probability(usual.model.thresholds.review_from) - 0.05).abs() < 0.001
+}
+
+test "a field that one list never has changes no score and no verdict" {
+  var linker = Linker.new(twenty, twenty, all_pairs(20, 20))
+  for i in 0..3 {
+    linker.compare("field {i}", record => record[i], record => record[i], exactly)
+  }
+
+  before = linker.link().decisions.map(each => (each.score, each.verdict))
+  linker.compare("absent", record => record[0], _ => none, exactly)
+  expect linker.link().decisions.map(each => (each.score, each.verdict)) == before
+}
+
+test "records that are all blank settle at once, and none of them match" {
+  blank: List<Record> = List.filled(44, [none, none, none])
+  linkage = linked(blank, blank[..41], all_pairs(44, 41), Options { max_rounds: 2 })
+  expect linkage.with_verdict(:nonmatch).size == 44 * 41
+}
+
+test "no candidates give no decisions" {
+  size = each(0, 20)
+  expect linked(twenty[..size], twenty, []).decisions.is_empty()
+}
+
+test "a candidate outside the lists is refused" {
+  (left, right) = each((-1, 0), (0, -1), (20, 0), (0, 5))
+  expect linked(twenty, twenty[..5], [Pair { left, right }]) fails :no_such_record(_)
+}
+
+test "there has to be a field, and none may be compared twice" {
+  var linker = Linker.new(twenty, twenty, [])
+  expect linker.link() fails :no_fields
+  linker.compare("code", record => record[0], record => record[0], exactly)
+  expect linker.compare(
+    "code",
+    record => record[0],
+    record => record[0],
+    exactly,
+  ) fails :repeated_field("code")
+}
+
+test "weights that haven't settled give no verdicts" {
+  expect linked(twenty, twenty, all_pairs(20, 20), Options { max_rounds: 1 }) fails :not_settled(1)
+}
+
+// With so few values, generated records often agree.
+type Few = Int where 0 <= it <= 5
+
+test "the rules hold for any lists and candidates" (
+  left: List<[Few?; 3]>,
+  right: List<[Few?; 3]>,
+  dropped: List<u8>,
+) {
+  var candidates = all_pairs(left.size, right.size)
+  for pick in dropped {
+    if not candidates.is_empty() { _ = candidates.swap_remove(Int(pick) % candidates.size) }
+  }
+
+  var linker = Linker.new(left, right, candidates)
+  for i in 0..3 {
+    linker.compare(
+      "field {i}",
+      record => record[i],
+      record => record[i],
+      (a, b) => within_one(a, b),
+    )
+  }
+
+  decided = linker.link().decisions
+
+  expect decided.map(decision => decision.pair) == candidates
+  expect decided
+    .sorted_by(decision => decision.score)
+    .map(decision => decision.verdict.rank)
+    .is_sorted()
+  for decision in decided {
+    expect decision.score == decision.evidence.sum(item => item.weight)
+    expect decision.verdict != :match
+      or decision.evidence.any(item => item.finding is :equal(_) | :close(_))
+    for i, item in decision.evidence {
+      is_missing = left[decision.pair.left][i] is none or right[decision.pair.right][i] is none
+      expect is_missing == (item == Evidence { finding: :missing, weight: 0 })
+    }
+  }
+}
