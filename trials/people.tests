@@ -1,0 +1,62 @@
+import linkage { Decision }
+
+// These candidates are picked as they usually are, by sharing one key or another.
+fn Lists.candidates(self) -> List<Pair> {
+  @pairs_sharing(person => person.postcode) + @pairs_sharing(person => person.surname)
+}
+
+fn Lists.true_matches(self, decisions: [Decision]) -> Int {
+  decisions.count(decision => @is_match(decision.pair))
+}
+
+type Search = one_key | two_keys | only_true_matches
+
+test "nearly every match is found, and hardly any is false, however the candidates were picked" {
+  lists = generate(1, 1000, each(100, 500, 1000))
+  linked = lists.link(match each(Search.all) {
+    :one_key => lists.pairs_sharing(person => person.given)
+    :two_keys => lists.candidates()
+    :only_true_matches => lists.pairs_sharing(person => person.id)
+  })
+
+  matches = linked.with_verdict(:match)
+  total = lists.true_matches(linked.decisions)
+  expect lists.true_matches(matches) * 100 >= matches.size * 99
+  expect lists.true_matches(matches) * 100 >= total * 95
+  expect lists.true_matches(linked.with_verdict(:nonmatch)) * 100 <= total * 2
+  expect linked.with_verdict(:review).size * 100 <= total * 10
+}
+
+test "lists with nobody in common have no matches" {
+  lists = generate(2, each(10, 100, 1000), 0)
+  expect lists.link(lists.candidates()).with_verdict(:match).is_empty()
+}
+
+test "ten records on each side are enough to learn from" {
+  lists = generate(each(0..5), 10, 5)
+  matches = lists.link(lists.pairs_sharing(_ => 0)).with_verdict(:match)
+  expect matches.size == 5 and lists.true_matches(matches) == 5
+}
+
+test "about as many of the doubtful pairs are matches as their probabilities say" {
+  lists = generate(3, 5000, 5000)
+  linked = lists.link(lists.candidates())
+  doubtful = linked.with_verdict(:review)
+  predicted = doubtful.sum(decision => linked.model.probability(decision.score))
+  expect predicted > 30.0
+  expect (F64(lists.true_matches(doubtful)) - predicted).abs() < 0.3 * predicted
+}
+
+test "a surname that more people have is never worth more" {
+  lists = generate(4, 300, 200)
+  everyone = lists.left + lists.right
+  var worths = List<(Int, linkage.Bits)>()
+  for decision in lists.link(lists.pairs_sharing(person => person.surname)).decisions {
+    surname = lists.left[decision.pair.left].surname
+    worths.push((everyone.count(person => person.surname == surname), decision.evidence[1].weight))
+  }
+
+  rarest_first = worths.sorted().map(((_, weight)) => weight)
+  expect rarest_first.reversed().is_sorted()
+  expect rarest_first[0] > rarest_first[rarest_first.size - 1] + 4
+}
