@@ -3,7 +3,7 @@
 ## Open questions
 - **Which pairs are the "chance pairs"?** Here they're all the pairs of the two lists that aren't matches, and not only those among the candidates. Candidates are picked for looking alike, so they'd make agreement by chance seem far commoner than it is. A comparison is therefore also called on some pairs that aren't candidates.
 - **Where does review begin and end?** The spec doesn't say. By default a pair is a match from a probability of 95%, and goes to review from 5%. The caller can change both.
-- **May a record match several others?** Here it may, since the spec gives each pair a verdict by its score alone.
+- **May a record match several others?** Here it may, since the spec gives each pair a verdict by its score alone. But a result with more matches than there are records is refused, unless the caller raises `max_matches`, because it usually means that the model learned the wrong thing.
 
 ## Rules that must always hold
 1. Every pair that I supply gets exactly one verdict: match, review or nonmatch.
@@ -12,3 +12,12 @@
 4. Agreeing on a rare value is worth at least as much as agreeing on a common one.
 5. The evidence that I'm shown adds up to the score, exactly.
 6. Two records that agree on nothing are never called a match.
+
+## Other rules
+- Weights, scores and thresholds are rounded to a hundredth of a bit. A score that's exactly on a threshold gets the better verdict.
+- `different` never has a positive weight, even if the estimated rates would give it one.
+- A match needs a score above 0, however good the prior odds are.
+- A grade that a field's comparison never gave has rates of 0 and a weight of 0.
+- A few imaginary pairs are added to every count, so no weight is infinite, and short lists get cautious weights.
+- Where two unlike values are graded `equal` or `close`, the records that hold either one count toward how common they are.
+- With no candidates, `link` succeeds and returns no decisions.

@@ -35,9 +35,15 @@ pub data Options {
   review_from: Probability = 0.05,  // A pair that's less likely than this is a nonmatch.
   match_from: Probability = 0.95,
   max_rounds: Size = 10_000,
+  max_matches: Size? = none,  // By default, it's the number of records in both lists together.
 } where review_from <= match_from
 
-pub type Problem = no_such_record(Pair) | repeated_field(Text) | no_fields | not_settled(Size)
+pub type Problem =
+  | no_such_record(Pair)
+  | repeated_field(Text)
+  | no_fields
+  | not_settled(Size)
+  | too_many_matches(Size)
 
 pub Problem is Shown {
   fn text(self) -> Text {
@@ -46,6 +52,8 @@ pub Problem is Shown {
       :repeated_field(name) => "the field {name} has already been compared"
       :no_fields => "no field has been compared"
       :not_settled(rounds) => "the weights hadn't settled after max_rounds, which is {rounds}"
+      :too_many_matches(count) => "{count} pairs would match, which is more than max_matches. "
+        + "Two fields may say the same thing, as a postcode and a town do"
     }
   }
 }
@@ -110,6 +118,13 @@ pub fn Linker.link(self, options: Options = Options {}) -> Linkage fails Problem
   decided = List.filled_by(pairs.size, i => {
     decisions.decide(model, pairs[i], @columns.map(column => column.findings[i]))
   })
+
+  // The model takes the fields to be independent. Given both a postcode and a town, it can learn to
+  // find neighbors instead, and be sure of each one. The sign of that is more matches than records.
+  matches = decided.count(decision => decision.verdict == :match)
+  if matches > (options.max_matches else (@left.size + @right.size)) {
+    fail :too_many_matches(matches)
+  }
 
   Linkage { model, decisions: decided }
 }

@@ -102,6 +102,15 @@ test "weights that haven't settled give no verdicts" {
   expect linked(twenty, twenty, all_pairs(20, 20), Options { max_rounds: 1 }) fails :not_settled(1)
 }
 
+test "lists that are full of duplicates can be linked by raising max_matches" {
+  thrice = twenty + twenty + twenty
+  pairs = all_pairs(60, 60)
+  expect linked(thrice, thrice, pairs) fails :too_many_matches(180)
+  expect linked(thrice, thrice, pairs, Options { max_matches: 179 }) fails :too_many_matches(180)
+  expect linked(thrice, thrice, pairs, Options { max_matches: 180 }).with_verdict(:match).size
+    == 180
+}
+
 // With so few values, generated records often agree.
 type Few = Int where 0 <= it <= 5
 
@@ -125,7 +134,8 @@ test "the rules hold for any lists and candidates" (
     )
   }
 
-  decided = linker.link().decisions
+  // These lists are full of duplicates, so any number of pairs may match.
+  decided = linker.link(Options { max_matches: candidates.size }).decisions
 
   expect decided.map(decision => decision.pair) == candidates
   expect decided

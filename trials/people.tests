@@ -32,6 +32,18 @@ test "lists with nobody in common have no matches" {
   expect lists.link(lists.candidates()).with_verdict(:match).is_empty()
 }
 
+test "neighbors aren't returned as matches when two fields say the same thing" {
+  lists = generate(5, 500, 20)
+  var linker = Linker.new(lists.left, lists.right, lists.candidates())
+  linker.compare("surname", a => a.surname, b => b.surname, by_spelling)
+  linker.compare("born", a => a.born, b => b.born, by_spelling)
+  linker.compare("postcode", a => a.postcode, b => b.postcode, by_spelling)
+  linker.compare("town", town, town, linkage.exactly)
+  expect linker.link() fails :too_many_matches(_)
+}
+
+fn town(person: Person) -> Int? { person.postcode.map(postcode => postcode / 10) }
+
 test "ten records on each side are enough to learn from" {
   lists = generate(each(0..5), 10, 5)
   matches = lists.link(lists.pairs_sharing(_ => 0)).with_verdict(:match)
