@@ -68,10 +68,18 @@ pub type Linker<Left, Right> {
   pub readonly candidates: Set<Pair>,
   columns: List<Column> = [],
 }
+  claim every column in @columns { column.findings.size == @candidates.size }
 
 // A pair that's given twice is kept once, so the results of several searches can just be joined.
 pub fn Linker.new(left: [Left], right: [Right], candidates: [Pair]) -> Linker<Left, Right>
     fails Problem {
+  claim succeeds
+    == every pair in candidates { 0 <= pair.left < left.size and 0 <= pair.right < right.size }
+
+  claim if succeeds {
+    every pair: Pair { result.candidates.has(pair) == candidates.has(pair) }
+  }
+
   for pair in candidates {
     if not (0 <= pair.left < left.size and 0 <= pair.right < right.size) {
       fail :no_such_record(pair)
@@ -112,6 +120,22 @@ pub fn exactly<Value: Equal>(a: Value, b: Value) -> Grade {
 
 // Learns what each field is worth, and gives every candidate a verdict.
 pub fn Linker.link(self, options: Options = Options {}) -> Linkage fails Problem {
+  claim if succeeds {
+    result.decisions.map(decision => decision.pair) == @candidates.keys()
+  }
+
+  claim if succeeds { result.model.fields.size == @columns.size }
+  claim if succeeds {
+    every decision in result.decisions { decisions.follows(result.model, decision) }
+  }
+
+  // Each pair's evidence is what the comparisons found for that pair.
+  claim if succeeds {
+    every i, decision in result.decisions {
+      every field, column in @columns { decision.evidence[field].finding == column.findings[i] }
+    }
+  }
+
   if @columns.is_empty() { fail :no_fields }
   model = learn(@columns, @left.size, @right.size, options)
   pairs = @candidates.keys()
@@ -131,6 +155,8 @@ pub fn Linker.link(self, options: Options = Options {}) -> Linkage fails Problem
 
 fn learn(columns: [Column], left_size: Size, right_size: Size, options: Options) -> Model
     fails Problem {
+  claim if succeeds { result.fields.size == columns.size }
+
   estimate = learning.estimate(columns, left_size, right_size, options.max_rounds)
     else fail :not_settled(options.max_rounds)
   fields = List.filled_by(columns.size, i => {

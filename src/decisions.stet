@@ -1,6 +1,6 @@
 // Scores the candidates, and gives each one its verdict.
 import ./bits { Bits }
-import ./comparing { Column, Pair }
+import ./comparing { Pair }
 import ./grades { Finding }
 import ./verdicts { Thresholds, Verdict }
 import ./weights { Field }
