@@ -11,6 +11,7 @@ import ./src/comparing { Column }
 import ./src/decisions
 import ./src/grades
 import ./src/learning
+import ./src/reports
 import ./src/verdicts
 import ./src/weights
 
@@ -173,4 +174,14 @@ pub fn Linkage.with_verdict(self, verdict: Verdict) -> List<Decision> {
   var found = @decisions.filter(decision => decision.verdict == verdict)
   found.sort_with((a, b) => a.score > b.score)
   found
+}
+
+// Returns a table of what was learned about each field, for a person to read.
+pub fn Linkage.weight_table(self) -> Text { reports.weight_table(@model) }
+
+// Returns the verdict and the evidence for one of this linkage's decisions, for a person to read.
+pub fn Linkage.explain(self, decision: Decision) -> Text {
+  require decision.evidence.size == @model.fields.size
+
+  reports.explain(@model, decision)
 }

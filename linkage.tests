@@ -46,6 +46,29 @@ test "the decisions with one verdict are listed best first" {
   expect matches.size == 20 and matches[19].pair == Pair { left: 0, right: 0 }
 }
 
+test "a decision is explained a field at a time" {
+  var right = copy twenty
+  right[0] = [some(0), none, some(1)]
+  linkage = linked(twenty, right, all_pairs(20, 20))
+  expect linkage.explain(linkage.decisions[0]).lines() == [
+    "field 0   +9.54  equal, shared by 2 records",
+    "field 1    0.00  missing",
+    "field 2   +5.63  close, shared by 2 records",
+    "score    +15.17  match, 99.948% likely",
+  ]
+}
+
+// With the imagined pairs, m is about 22 / 22.5 and u is about 0.5 / 381.
+test "the table of weights leaves out grades that were never given" {
+  table = linked(twenty, twenty, all_pairs(20, 20)).weight_table()
+  expect table.lines().size == 7
+  expect table.lines()[..3] == [
+    "field    grade      among matches  by chance  weight",
+    "field 0  equal            97.777%     0.131%   +9.54",
+    "field 0  different         2.223%    99.869%   -5.49",
+  ]
+}
+
 test "the options move the thresholds, and leave the scores alone" {
   usual = linked(twenty, twenty, all_pairs(20, 20))
   wary = linked(twenty, twenty, all_pairs(20, 20), Options {

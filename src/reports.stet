@@ -1,0 +1,52 @@
+// Shows a model and its decisions as plain text.
+import unicode
+import ./bits { Bits }
+import ./decisions { Decision, Model }
+import ./grades { Finding, Grade }
+
+pub fn weight_table(model: Model) -> Text {
+  var rows: List<List<Text>> = [["field", "grade", "among matches", "by chance", "weight"]]
+  for field in model.fields {
+    (m, u, weights) = (field.among_matches, field.by_chance, field.weights)
+    for (grade, among_matches, by_chance, weight) in [
+      (Grade.equal, m.equal, u.equal, weights.equal),
+      (Grade.close, m.close, u.close, weights.close),
+      (Grade.different, m.different, u.different, weights.different),
+    ] {
+      if by_chance == 0.0 { continue }  // The comparison never gave this grade.
+      rows.push([
+        field.name,
+        grade.name,
+        percent(among_matches),
+        percent(by_chance),
+        signed(weight),
+      ])
+    }
+  }
+
+  unicode.format_table(rows, [:left, :left, :right, :right, :right])
+}
+
+pub fn explain(model: Model, decision: Decision) -> Text {
+  var rows = List<List<Text>>()
+  for i, item in decision.evidence {
+    rows.push([model.fields[i].name, signed(item.weight), describe(item.finding)])
+  }
+
+  likelihood = percent(model.probability(decision.score))
+  rows.push(["score", signed(decision.score), "{decision.verdict.name}, {likelihood} likely"])
+  unicode.format_table(rows, [:left, :right])
+}
+
+fn describe(finding: Finding) -> Text {
+  match finding {
+    :equal(holders) | :close(holders) => "{finding.grade().name}, shared by {holders} records"
+    :different | :missing => finding.grade().name
+  }
+}
+
+fn signed(weight: Bits) -> Text {
+  if weight > 0 { "+{weight}" } else { "{weight}" }
+}
+
+fn percent(share: F64) -> Text { "{(share * 100.0).to_fixed(3)}%" }
