@@ -4,6 +4,7 @@
 - **Which pairs are the "chance pairs"?** Here they're all the pairs of the two lists that aren't matches, and not only those among the candidates. Candidates are picked for looking alike, so they'd make agreement by chance seem far commoner than it is. A comparison is therefore also called on some pairs that aren't candidates.
 - **Where does review begin and end?** The spec doesn't say. By default a pair is a match from a probability of 95%, and goes to review from 5%. The caller can change both.
 - **May a record match several others?** Here it may, since the spec gives each pair a verdict by its score alone. But a result with more matches than there are records is refused, unless the caller raises `max_matches`, because it usually means that the model learned the wrong thing.
+- **May `close` be worth more than `equal`?** Here it may, if the data says so, as it would where one catalog's years are all one late. The rule about rare values compares pairs with the same grade on the same field.
 
 ## Rules that must always hold
 1. Every pair that I supply gets exactly one verdict: match, review or nonmatch.
