@@ -97,7 +97,7 @@ Whenever `link` returns a result (proved.stet):
 
 - Every candidate pair has exactly one verdict, and no other pair has one.
 - A higher score never has a worse verdict.
-- A field that's missing adds exactly 0 to the score.
+- A field that's graded `missing` adds exactly 0 to the score. Passing your records' values to the grading is only tested.
 - Of two pairs that are both `equal` on a field, or both `close`, the one whose values were counted in fewer records gets at least as much for it. The counting itself is only tested.
 - A pair's evidence adds up to its score exactly.
 - A match is `equal` or `close` on at least one field.
