@@ -25,17 +25,68 @@ pub fn compare<Value: Key + Copy + Owned>(
   sample_size: Size,
   grade: fn(Value, Value) -> Grade,
 ) -> Column {
-  claim result.findings.size == candidates.size
+  claim result.name == name and result.findings.size == candidates.size
   claim every i, pair in candidates.keys() {
-    if left[pair.left] is none or right[pair.right] is none { result.findings[i] == :missing }
+    is_finding_for(result.findings[i], pair, left, right, grade)
   }
 
   holders = count_holders(left, right)
+  prove every a: Value {
+    every b: Value {
+      records_holding(a, b, left, right)
+        == (holders.get(a) else 0) + if a == b { 0 } else { holders.get(b) else 0 }
+    }
+  } by {
+    each_holder_counts_once(a, b, left)
+    each_holder_counts_once(a, b, right)
+  }
+
   findings = candidates.keys().map(pair => find(left[pair.left], right[pair.right], holders, grade))
   Column { name, findings, others: sample_others(left, right, candidates, sample_size, grade) }
 }
 
+// Whether a finding is the grade of the pair's own two values, the left one first, along with the
+// true number of records that hold them.
+pub spec fn is_finding_for<Value: Exact + Equal>(
+  finding: Finding,
+  pair: Pair,
+  left: [Value?],
+  right: [Value?],
+  grade: fn(Value, Value) -> Grade,
+) -> Bool {
+  if not (0 <= pair.left < left.size and 0 <= pair.right < right.size) { return false }
+  a = left[pair.left] else return finding == :missing
+  b = right[pair.right] else return finding == :missing
+  match finding {
+    :equal(holders) => grade(a, b) == :equal and holders == records_holding(a, b, left, right)
+    :close(holders) => grade(a, b) == :close and holders == records_holding(a, b, left, right)
+    :different => grade(a, b) == :different
+    :missing => grade(a, b) == :missing
+  }
+}
+
+// How many records, in both lists, hold one or the other of two values.
+pub spec fn records_holding<Value: Exact + Equal>(
+  a: Value,
+  b: Value,
+  left: [Value?],
+  right: [Value?],
+) -> Int {
+  (left + right).count(held => held == some(a) or held == some(b))
+}
+
+proof fn each_holder_counts_once<Value: Exact + Equal>(a: Value, b: Value, values: [Value?]) {
+  claim values.count(held => held == some(a) or held == some(b))
+    == values.count_of(some(a)) + if a == b { 0 } else { values.count_of(some(b)) }
+
+  if values.size > 0 { each_holder_counts_once(a, b, values[..values.size - 1]) }
+}
+
 fn count_holders<Value: Key + Copy + Owned>(left: [Value?], right: [Value?]) -> Map<Value, Int> {
+  claim every value: Value {
+    (result.get(value) else 0) == left.count_of(some(value)) + right.count_of(some(value))
+  }
+
   var holders = Map<Value, Int>()
   for values in [left, right] {
     for held in values {

@@ -24,6 +24,22 @@ test "a comparison may call two unlike values equal, or say that they're missing
   expect unknown.findings == [:missing] and unknown.others.counts == grades.no_counts
 }
 
+fn one_later(a: Int, b: Int) -> Grade {
+  if b == a + 1 { :close } else { :different }
+}
+
+test "a comparison gets the left value first, for a candidate and for any other pair" {
+  left: List<Int?> = [10, 10, 10]
+  right: List<Int?> = [11]
+
+  // A sample of 3 visits every pair, and one of 2 is drawn at random.
+  sample_size = each(2, 3)
+  expect compare("year", left, right, pairs([(0, 0)]), sample_size, one_later).findings
+    == [:close(4)]
+  expect compare("year", left, right, pairs([]), sample_size, one_later).others.counts
+    == Counts { equal: 0.0, close: F64(sample_size), different: 0.0 }
+}
+
 test "in short lists, every pair that isn't a candidate is counted once" {
   left: List<Int?> = [10, 10, 20, none]
   right: List<Int?> = [10, 11, none]
