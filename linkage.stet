@@ -71,6 +71,21 @@ pub type Linker<Left, Right> {
 }
   claim every column in @columns { column.findings.size == @candidates.size }
 
+// Whether these are the two lists that it links.
+pub spec fn Linker.has_lists(self, left: [Left], right: [Right]) -> Bool {
+  identical(@left, left) and identical(@right, right)
+}
+
+// The fields that have been compared, in order.
+pub spec fn Linker.field_names(self) -> [Text] { @columns.map(column => column.name) }
+
+// What a field's comparison found for a candidate. Both are given by their positions.
+pub spec fn Linker.finding(self, field: Int, candidate: Int) -> Finding {
+  require 0 <= field < @columns.size, 0 <= candidate < @candidates.size
+
+  @columns[field].findings[candidate]
+}
+
 // A pair that's given twice is kept once, so the results of several searches can just be joined.
 pub fn Linker.new(left: [Left], right: [Right], candidates: [Pair]) -> Linker<Left, Right>
     fails Problem {
@@ -79,6 +94,10 @@ pub fn Linker.new(left: [Left], right: [Right], candidates: [Pair]) -> Linker<Le
 
   claim if succeeds {
     every pair: Pair { result.candidates.has(pair) == candidates.has(pair) }
+  }
+
+  claim if succeeds {
+    result.has_lists(left, right) and result.field_names().size == 0
   }
 
   for pair in candidates {
@@ -106,6 +125,31 @@ pub fn Linker.compare<Left, Right, Value: Key + Copy + Owned>(
 ) fails Problem {
   require sample_size >= 1
 
+  spec field = (old self).field_names().size
+
+  claim fails == (old self).field_names().has(name)
+  claim if fails { identical(self, old self) }
+  claim if succeeds { @field_names() == (old self).field_names() + [name] }
+
+  // What's found for a candidate is the grade of its own two records' values.
+  claim if succeeds {
+    every i, pair in @candidates.keys() {
+      comparing.is_finding_for(
+        @finding(field, i),
+        pair,
+        @left.map(of_left),
+        @right.map(of_right),
+        grade,
+      )
+    }
+  }
+
+  // The lists, the candidates and the earlier fields are left alone.
+  claim @has_lists(old @left, old @right), identical(@candidates, old @candidates)
+  claim every earlier in 0..field {
+    every i in 0..@candidates.size { @finding(earlier, i) == (old self).finding(earlier, i) }
+  }
+
   // Its evidence would count twice.
   if @columns.any(column => column.name == name) { fail :repeated_field(name) }
 
@@ -125,7 +169,10 @@ pub fn Linker.link(self, options: Options = Options {}) -> Linkage fails Problem
     result.decisions.map(decision => decision.pair) == @candidates.keys()
   }
 
-  claim if succeeds { result.model.fields.size == @columns.size }
+  claim if succeeds {
+    result.model.fields.map(field => field.name) == @field_names()
+  }
+
   claim if succeeds {
     every decision in result.decisions { decisions.follows(result.model, decision) }
   }
@@ -133,7 +180,9 @@ pub fn Linker.link(self, options: Options = Options {}) -> Linkage fails Problem
   // Each pair's evidence is what the comparisons found for that pair.
   claim if succeeds {
     every i, decision in result.decisions {
-      every field, column in @columns { decision.evidence[field].finding == column.findings[i] }
+      every field in 0..@field_names().size {
+        decision.evidence[field].finding == @finding(field, i)
+      }
     }
   }
 
@@ -156,7 +205,9 @@ pub fn Linker.link(self, options: Options = Options {}) -> Linkage fails Problem
 
 fn learn(columns: [Column], left_size: Size, right_size: Size, options: Options) -> Model
     fails Problem {
-  claim if succeeds { result.fields.size == columns.size }
+  claim if succeeds {
+    result.fields.map(field => field.name) == columns.map(column => column.name)
+  }
 
   estimate = learning.estimate(columns, left_size, right_size, options.max_rounds)
     else fail :not_settled(options.max_rounds)
