@@ -1,17 +1,24 @@
 // The rules of NOTES.md, stated of whatever `link` returns. This file is only here for its proofs.
-import ./linkage { Decision, Evidence, Field, Linkage, Linker, Model, Options, Pair }
+import ./linkage { Decision, Evidence, Field, Grade, Linkage, Linker, Model, Options, Pair }
+import ./src/comparing { is_finding_for, records_holding }
 import ./src/decisions { follows }
 import ./src/weights
 
-// Links two lists as a caller would. A record is a list of fields.
+// Has a value for each field that isn't missing.
+pub type Record = Map<Text, Int>
+
+// Links two lists as a caller would. `grade` stands for any comparisons, one for each field's name.
 pub fn link_lists(
-  left: [List<Int?>],
-  right: [List<Int?>],
+  left: [Record],
+  right: [Record],
   candidates: [Pair],
   names: [Text],
+  grade: pure fn(Str, Int, Int) -> Grade,
+  sample_size: Size,
   options: Options,
 ) -> Linkage {
   claim if succeeds { each_pair_has_one_verdict(candidates, result.decisions) }
+  claim if succeeds { result.model.fields.map(field => field.name) == names }
   claim if succeeds {
     every decision in result.decisions {
       missing_counts_for_nothing(decision)
@@ -26,9 +33,98 @@ pub fn link_lists(
     }
   }
 
+  // The claims above go by the findings that are shown, and the rest by the caller's own records.
+  // A pair is shown its own grade. A missing field adds 0, and a different one never adds more.
+  claim if succeeds {
+    every field, name in names {
+      every decision in result.decisions {
+        truth = true_grade(left, right, decision.pair, name, grade)
+        item = decision.evidence[field]
+        item.finding.grade() == truth
+          and (truth != :missing or item.weight == 0)
+          and (truth != :different or item.weight <= 0)
+      }
+    }
+  }
+
+  // The number of records that an agreement is said to be shared by is the true one.
+  claim if succeeds {
+    every field, name in names {
+      every decision in result.decisions {
+        if decision.evidence[field].finding is :equal(shown) | :close(shown) {
+          shown == true_holders(left, right, decision.pair, name)
+        }
+      }
+    }
+  }
+
+  // Of two pairs that agree in the same way, the one with the rarer values gets at least as much.
+  claim if succeeds {
+    every field, name in names {
+      every a in result.decisions {
+        every b in result.decisions {
+          truth = true_grade(left, right, a.pair, name, grade)
+          if truth is :equal | :close
+              and truth == true_grade(left, right, b.pair, name, grade)
+              and true_holders(left, right, a.pair, name)
+                <= true_holders(left, right, b.pair, name) {
+            a.evidence[field].weight >= b.evidence[field].weight
+          }
+        }
+      }
+    }
+  }
+
+  // Two records that agree on nothing aren't a match.
+  claim if succeeds {
+    every decision in result.decisions {
+      if decision.verdict == :match {
+        any name in names {
+          true_grade(left, right, decision.pair, name, grade) is :equal | :close
+        }
+      }
+    }
+  }
+
   var linker = Linker.new(left, right, candidates)
-  for i, name in names { linker.compare(name, a => a[i], b => b[i], linkage.exactly) }
+  spec pairs = linker.candidates
+  for done, name in names {
+    invariant linker.has_lists(left, right), identical(linker.candidates, pairs)
+    invariant linker.field_names() == names[..done]
+    invariant every field in 0..done {
+      every i, pair in pairs.keys() {
+        is_finding_for(
+          linker.finding(field, i),
+          pair,
+          values(left, names[field]),
+          values(right, names[field]),
+          (a, b) => grade(names[field], a, b),
+        )
+      }
+    }
+
+    linker.compare(
+      name,
+      a => a.get(name),
+      b => b.get(name),
+      (a, b) => grade(name, a, b),
+      sample_size,
+    )
+  }
+
   linked = linker.link(options)
+
+  prove every field, name in names {
+    every decision in linked.decisions {
+      is_finding_for(
+        decision.evidence[field].finding,
+        decision.pair,
+        values(left, name),
+        values(right, name),
+        (a, b) => grade(name, a, b),
+      )
+    }
+  }
 
   prove every decision in linked.decisions {
     missing_counts_for_nothing(decision)
@@ -46,6 +142,28 @@ pub fn link_lists(
 
   linked
 }
+
+// What the caller's comparison says of a pair, or `missing` if either record lacks the field.
+spec fn true_grade(
+  left: [Record],
+  right: [Record],
+  pair: Pair,
+  name: Str,
+  grade: fn(Str, Int, Int) -> Grade,
+) -> Grade {
+  a = left.get(pair.left)?.get(name) else return :missing
+  b = right.get(pair.right)?.get(name) else return :missing
+  grade(name, a, b)
+}
+
+// How many records, in both lists, have one of a pair's two values in this field.
+spec fn true_holders(left: [Record], right: [Record], pair: Pair, name: Str) -> Int {
+  a = left.get(pair.left)?.get(name) else return 0
+  b = right.get(pair.right)?.get(name) else return 0
+  records_holding(a, b, values(left, name), values(right, name))
+}
+
+spec fn values(records: [Record], name: Str) -> [Int?] { records.map(record => record.get(name)) }
 
 spec fn each_pair_has_one_verdict(candidates: [Pair], decided: [Decision]) -> Bool {
   pairs = decided.map(decision => decision.pair)

@@ -1,0 +1,17 @@
+// The claims on link_lists only speak of calls that succeed, so this shows that there are some.
+test "the function that the rules are proved of links a list with its own copy" {
+  names: List<Text> = ["a", "b", "c"]
+  records = List.filled_by(10, i => Map.of(names, name => (name, i)))
+  candidates = List.filled_by(100, i => Pair { left: i / 10, right: i % 10 })
+  linked = link_lists(
+    records,
+    records,
+    candidates,
+    names,
+    (_, a, b) => linkage.exactly(a, b),
+    100,
+    Options {},
+  )
+  expect linked.with_verdict(:match).map(decision => decision.pair)
+    == candidates.filter(pair => pair.left == pair.right)
+}
