@@ -186,6 +186,15 @@ pub fn Linker.link(self, options: Options = Options {}) -> Linkage fails Problem
     }
   }
 
+  // It only refuses for the reasons that it gives, and never returns more matches than are allowed.
+  spec allowed = options.max_matches else (@left.size + @right.size)
+  claim (fails :no_fields) == (@field_names().size == 0)
+  claim if fails { fails :no_fields | :not_settled(_) | :too_many_matches(_) }
+  claim if fails :too_many_matches(count) { count > allowed }
+  claim if succeeds {
+    result.decisions.count(decision => decision.verdict == :match) <= allowed
+  }
+
   if @columns.is_empty() { fail :no_fields }
   model = learn(@columns, @left.size, @right.size, options)
   pairs = @candidates.keys()
@@ -205,6 +214,7 @@ pub fn Linker.link(self, options: Options = Options {}) -> Linkage fails Problem
 
 fn learn(columns: [Column], left_size: Size, right_size: Size, options: Options) -> Model
     fails Problem {
+  claim if fails { fails :not_settled(_) }
   claim if succeeds {
     result.fields.map(field => field.name) == columns.map(column => column.name)
   }
@@ -222,6 +232,9 @@ fn learn(columns: [Column], left_size: Size, right_size: Size, options: Options)
 
 // Returns the decisions that have one verdict, with the highest score first.
 pub fn Linkage.with_verdict(self, verdict: Verdict) -> List<Decision> {
+  claim is_permutation(result, @decisions.filter(decision => decision.verdict == verdict))
+  claim every i in 1..result.size { result[i - 1].score >= result[i].score }
+
   var found = @decisions.filter(decision => decision.verdict == verdict)
   found.sort_with((a, b) => a.score > b.score)
   found

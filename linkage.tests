@@ -134,6 +134,32 @@ test "lists that are full of duplicates can be linked by raising max_matches" {
     == 180
 }
 
+test "by default there may be as many matches as both lists have records, whichever is longer" {
+  // Each record of a shorter list has four matches, so 12 of them make 48, and 13 make 52.
+  long = twenty[..9].flat_map(record => List.filled(4, record))
+  at_the_limit = twenty[..9] + twenty[..3]
+  over_it = twenty[..9] + twenty[..4]
+  is_left_longer = each(true, false)
+  expect linked_either_way(long, at_the_limit, is_left_longer).with_verdict(:match).size == 36 + 12
+  expect linked_either_way(long, over_it, is_left_longer) fails :too_many_matches(52)
+}
+
+fn linked_either_way(a: [Record], b: [Record], is_a_left: Bool) -> Linkage {
+  (left, right) = if is_a_left { (a, b) } else { (b, a) }
+  linked(left, right, all_pairs(left.size, right.size))
+}
+
+test "each problem says what went wrong" {
+  expect "{Problem.no_such_record(Pair { left: 3, right: -1 })}"
+    == "the candidate (3, -1) is outside the lists"
+  expect "{Problem.repeated_field("year")}" == "the field year has already been compared"
+  expect "{Problem.no_fields}" == "no field has been compared"
+  expect "{Problem.not_settled(7)}" == "the weights hadn't settled after max_rounds, which is 7"
+  expect "{Problem.too_many_matches(52)}".starts_with(
+    "52 pairs would match, which is more than max_matches."
+  )
+}
+
 // With so few values, generated records often agree.
 type Few = Int where 0 <= it <= 5
 
