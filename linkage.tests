@@ -149,6 +149,53 @@ fn linked_either_way(a: [Record], b: [Record], is_a_left: Bool) -> Linkage {
   linked(left, right, all_pairs(left.size, right.size))
 }
 
+test "a comparison is run on as many other pairs as sample_size allows" {
+  (sample_size, others) = each((1, 1), (50, 50), (399, 399), (400, 400), (401, 400))
+  var linker = Linker.new(twenty, twenty, []), calls = 0
+  linker.compare(
+    "code",
+    record => record[0],
+    record => record[0],
+    (a, b) => {
+      calls += 1
+      exactly(a, b)
+    },
+    sample_size,
+  )
+
+  expect calls == others
+}
+
+test "by default the sample is 200,000 pairs" {
+  numbers = List.filled_by(500, i => i)
+  var linker = Linker.new(numbers, numbers, []), calls = 0
+  linker.compare(
+    "number",
+    a => some(a),
+    b => some(b),
+    (a, b) => {
+      calls += 1
+      exactly(a, b)
+    },
+  )
+
+  expect calls == 200_000
+}
+
+test "the same input gives the same result, even where the sample is random" {
+  numbers = List.filled_by(100, i => i)
+  results = List.filled_by(2, _ => {
+    var linker = Linker.new(numbers, numbers, numbers.map(i => Pair { left: i, right: i }))
+    for divisor in [7, 11, 13] {
+      linker.compare("{divisor}", a => some(a % divisor), b => some(b % divisor), exactly, 500)
+    }
+
+    linker.link()
+  })
+
+  expect results[0] == results[1]
+}
+
 test "each problem says what went wrong" {
   expect "{Problem.no_such_record(Pair { left: 3, right: -1 })}"
     == "the candidate (3, -1) is outside the lists"

@@ -56,3 +56,34 @@ test "in long lists, a sample estimates the counts, even of a field that few rec
   expect (others.counts.equal * others.scale - 100_000.0).abs() < 6_000.0
   expect (others.counts.close * others.scale - 180_000.0).abs() < 8_000.0
 }
+
+test "a random sample reaches every record of both lists, and pairs them evenly" {
+  (left_size, right_size) = each((200, 2000), (2000, 200))
+
+  // The positions have gaps, as they do where records lack the field.
+  lefts = List.filled_by(left_size, i => 2 * i)
+  rights = List.filled_by(right_size, i => 3 * i)
+  var drawn = List<Pair>()
+  scale = visit_sample(lefts, rights, 40_000, pair => drawn.push(pair))
+  expect drawn.size == 40_000 and scale == 10.0
+  expect Set.of(drawn.map(pair => pair.left)) == Set.of(lefts)
+  expect Set.of(drawn.map(pair => pair.right)) == Set.of(rights)
+
+  // Each quarter of one list should meet each quarter of the other 2,500 times, give or take 48.
+  var meetings = Map<(Int, Int), Int>()
+  for pair in drawn {
+    meetings.increment((pair.left / 2 * 4 / left_size, pair.right / 3 * 4 / right_size))
+  }
+
+  expect meetings.size == 16 and meetings.all((_, count) => (count - 2500).abs() < 200)
+}
+
+test "a random sample leaves out the candidates, and still estimates the other pairs" {
+  // The 2,500 pairs that are equal are all candidates, and the other 2,500 differ.
+  left: List<Int?> = List.filled_by(100, i => some(i / 50 * 10))
+  right: List<Int?> = List.filled(50, some(0))
+  candidates = pairs(List.filled_by(2500, i => (i / 50, i % 50)))
+  others = compare("code", left, right, candidates, 2000, within_one).others
+  expect others.counts.equal == 0.0
+  expect (others.counts.different * others.scale - 2500.0).abs() < 200.0
+}

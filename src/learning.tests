@@ -70,3 +70,11 @@ test "a thousand fields don't overflow the odds" {
   column = Column { name: "code", findings: [:equal(2), :different], others }
   expect settled(List.filled(1000, column), 100).probabilities == [1.0, 0.0]
 }
+
+test "a grade that a sample never showed isn't thought rarer than half a pair in that sample" {
+  (list_size, scale) = each((32, 1.0), (320, 100.0), (3200, 10_000.0))
+  others = Sample { counts: Counts { equal: 0.0, close: 0.0, different: 999.0 }, scale }
+  column = Column { name: "code", findings: List.filled(20, Finding.equal(2)), others }
+  by_chance = settled([column, column, column], list_size).rates[0].by_chance
+  expect is_near(by_chance, [0.0005, 0.0, 0.9995], 0.000_005)
+}
