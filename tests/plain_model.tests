@@ -1,0 +1,151 @@
+// Checks what `link` learns against the model as README.md gives it, worked out the slow way: pair
+// by pair over the whole of both lists, with no patterns, sample or tables. It sees only what a
+// caller does, and shares no code with the package.
+import linkage { ByGrade, Grade, Linkage, Linker, Options, Pair }
+
+// With so few values, generated records often agree.
+type Few = Int where 0 <= it <= 5
+type Record = [Few?; 3]
+type Records = List<Record> where it.size <= 12
+
+// It gives all four grades, and tells the left value from the right one.
+fn lopsided(a: Int, b: Int) -> Grade {
+  if a == b { :equal } else if b == a + 1 { :close } else if a == 5 { :missing } else { :different }
+}
+
+data Case { left: List<Record>, right: List<Record>, candidates: List<Pair> }
+
+fn Case.pairs(self) -> List<Pair> {
+  List.filled_by(@left.size * @right.size, i => Pair {
+    left: i / @right.size,
+    right: i % @right.size,
+  })
+}
+
+fn Case.link(self) -> Linkage {
+  var linker = Linker.new(@left, @right, @candidates)
+  for field in 0..3 {
+    linker.compare("field {field}", a => a[field], b => b[field], (a, b) => lopsided(a, b))
+  }
+
+  linker.link(Options { max_matches: @candidates.size })
+}
+
+fn Case.grade(self, pair: Pair, field: Int) -> Grade {
+  a = @left[pair.left][field] else return :missing
+  b = @right[pair.right][field] else return :missing
+  lopsided(a, b)
+}
+
+// How many records there are with one of a pair's values, not counting the pair's left one.
+fn Case.other_holders(self, pair: Pair, field: Int) -> F64 {
+  values = [@left[pair.left][field], @right[pair.right][field]]
+  F64((@left + @right).count(record => values.has(record[field])) - 1)
+}
+
+fn rate(rates: ByGrade<F64>, grade: Grade) -> F64 {
+  match grade {
+    :equal => rates.equal
+    :close => rates.close
+    :different => rates.different
+    :missing => 0.0
+  }
+}
+
+// What a grade multiplies a pair's odds by, which is m / u.
+fn ratio(field: linkage.Field, grade: Grade) -> F64 {
+  if grade == :missing { return 1.0 }
+  plain = rate(field.among_matches, grade) / rate(field.by_chance, grade)
+  if grade == :different { min(plain, 1.0) } else { plain }
+}
+
+// How likely a pair is to be a match, by its grades alone.
+fn Case.probability(self, linked: Linkage, pair: Pair) -> F64 {
+  if not @candidates.has(pair) { return 0.0 }
+  var odds = F64(linked.model.prior).exp2()
+  for i, field in linked.model.fields { odds *= ratio(field, @grade(pair, i)) }
+  odds / (1.0 + odds)
+}
+
+// Counts one field's grades, with each pair counting by `share`, and returns their rates. Each
+// grade that occurs gets its imagined pairs.
+fn Case.rates(self, field: Int, imagined: [F64], share: fn(Pair) -> F64) -> List<F64> {
+  counts = List.filled_by(3, i => {
+    graded = @pairs().filter(pair => @grade(pair, field) == Grade.all[i])
+    if graded.is_empty() { 0.0 } else { imagined[i] + graded.sum(pair => share(pair)) }
+  })
+
+  counts.map(count => if count == 0.0 { 0.0 } else { count / counts.sum() })
+}
+
+// The prior is rounded to a hundredth of a bit, which can move a count by 0.35%, and the last round
+// may have moved one by 0.45%. A rate divides one count by another.
+fn is_near(learned: ByGrade<F64>, plain: [F64]) -> Bool {
+  [0, 1, 2].all(i => (rate(learned, Grade.all[i]) - plain[i]).abs() <= 0.016 * plain[i])
+}
+
+// The estimate has settled if one more round would give the same rates and the same prior.
+fn Case.expect_settled(self, linked: Linkage) {
+  for i, field in linked.model.fields {
+    expect is_near(
+      field.among_matches,
+      @rates(i, [2.0, 0.5, 0.5], pair => @probability(linked, pair)),
+    )
+    expect is_near(
+      field.by_chance,
+      @rates(i, [0.5, 0.5, 0.5], pair => 1.0 - @probability(linked, pair)),
+    )
+  }
+
+  // One imagined pair is split between the matches and the rest.
+  matches = @pairs().sum(pair => @probability(linked, pair))
+  predicted = linked.model.probability(0) * F64(@pairs().size + 1)
+  expect 0.984 * matches <= predicted <= 1.016 * (matches + 1.0)
+}
+
+fn Case.weight(self, linked: Linkage, pair: Pair, field: Int) -> F64 {
+  grade = @grade(pair, field)
+  plain = ratio(linked.model.fields[field], grade).log2()
+  if grade is :different | :missing { return plain }
+
+  alike = @candidates.filter(other => @grade(other, field) == grade)
+  usual = alike.sum(other => @probability(linked, other) * @other_holders(other, field))
+    / alike.sum(other => @probability(linked, other))
+  plain + (usual / @other_holders(pair, field)).log2()
+}
+
+fn Case.expect_plain_decisions(self, linked: Linkage) {
+  expect linked.decisions.map(decision => decision.pair) == @candidates
+  for decision in linked.decisions {
+    // Three roundings go into a weight, and the prior's can move `usual` by as much as a fourth.
+    for field, item in decision.evidence {
+      expect item.finding.grade() == @grade(decision.pair, field)
+      expect (F64(item.weight) - @weight(linked, decision.pair, field)).abs() <= 0.020_001
+    }
+
+    // The odds of 95% are 19 to 1, which is 4.25 bits.
+    log_odds = linked.model.prior + decision.score
+    expect (decision.verdict == :match) == (log_odds >= 4.25 and decision.score > 0)
+    expect (decision.verdict == :nonmatch) == (log_odds < -4.25)
+  }
+}
+
+test "the rates, weights and verdicts are those of the plain model" (
+  left: Records,
+  others: Records,
+  shared: u8,
+  dropped: List<u8>,
+) {
+  // The right list begins with some of the left one's records, so that there are matches to find.
+  var case = Case { left, right: left.first_items(shared) + others, candidates: [] }
+  case.candidates = case.pairs()
+  for pick in dropped {
+    if not case.candidates.is_empty() {
+      _ = case.candidates.swap_remove(Int(pick) % case.candidates.size)
+    }
+  }
+
+  linked = case.link()
+  case.expect_settled(linked)
+  case.expect_plain_decisions(linked)
+}
