@@ -16,7 +16,7 @@
 
 ## Other rules
 - Weights, scores and thresholds are rounded to a hundredth of a bit. A score that's exactly on a threshold gets the better verdict.
-- `different` never has a positive weight, even if the estimated rates would give it one.
+- `different` never has a positive weight. If matches would differ on a field more often than chance pairs do, both are given the rate at which all pairs differ, so its weight is 0.
 - A match needs a score above 0, however good the prior odds are.
 - A grade that a field's comparison never gave has rates of 0 and a weight of 0.
 - A few imaginary pairs are added to every count, so no weight is infinite, and short lists get cautious weights.

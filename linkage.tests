@@ -125,6 +125,22 @@ test "weights that haven't settled give no verdicts" {
   expect linked(twenty, twenty, all_pairs(20, 20), Options { max_rounds: 1 }) fails :not_settled(1)
 }
 
+// A generated test found these lists. When `different` was only capped as the pairs were scored,
+// the estimate went round in circles on them for over 10,000 rounds.
+test "the weights settle where the likeliest matches differ on a field more than chance pairs do" {
+  left = records("-22 -00 -20 -30 -01 -31 --- -01 -22 --- 001 --- -30 5-- 032 -22")
+  right = records("--- --- -30 --- -30 -30 -30 -30 -30 -30 -30 -30 530 530 530 530")
+  expect linked(left, right, all_pairs(16, 16), Options {
+    max_rounds: 500,
+    max_matches: 256,
+  }) succeeds
+}
+
+// Each word is a record, with a digit or a dash for each field.
+fn records(text: Str) -> List<Record> {
+  text.words().map(word => [word[0..1].to_int(), word[1..2].to_int(), word[2..3].to_int()])
+}
+
 test "lists that are full of duplicates can be linked by raising max_matches" {
   thrice = twenty + twenty + twenty
   pairs = all_pairs(60, 60)

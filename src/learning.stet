@@ -21,6 +21,7 @@ const imagined_chance_pairs = 0.5
 // One field's m and u probabilities, among the pairs that aren't missing it. Both are 0 for a grade
 // that its comparison never gave, and neither is for any other.
 pub data Rates { among_matches: ByGrade<F64>, by_chance: ByGrade<F64> }
+  where among_matches.different <= by_chance.different
 
 pub data Estimate {
   rates: List<Rates>,  // There's one for each field.
@@ -114,9 +115,7 @@ pub fn Rates.likelihood_ratio(self, grade: Grade) -> F64 {
   match grade {
     :equal => ratio(@among_matches.equal, @by_chance.equal)
     :close => ratio(@among_matches.close, @by_chance.close)
-    // If a field hardly varies, the imagined matches differ on it more often than chance pairs do.
-    // That mustn't turn a difference into evidence for a match.
-    :different => min(ratio(@among_matches.different, @by_chance.different), 1.0)
+    :different => ratio(@among_matches.different, @by_chance.different)
     :missing => 1.0
   }
 }
@@ -139,16 +138,41 @@ fn count_rates(patterns: [Pattern], field: Int, others: Sample) -> Rates {
   // rarer than the sample could show.
   imagined_chance = chance.map(_ => imagined_chance_pairs * others.scale)
   was_given = matches.zip(chance, (a, b) => a + b > 0.0)
-  Rates {
-    among_matches: shares(matches, imagined_matches, was_given),
-    by_chance: shares(chance, imagined_chance, was_given),
+  likeliest_rates(
+    with_imagined(matches, imagined_matches, was_given),
+    with_imagined(chance, imagined_chance, was_given),
+  )
+}
+
+fn with_imagined(real: Counts, imagined: Counts, was_given: ByGrade<Bool>) -> Counts {
+  real
+    .zip(imagined, (a, b) => a + b)
+    .zip(was_given, (count, given) => if given { count } else { 0.0 })
+}
+
+// Returns the rates that fit the counts best, of those by which a difference is no evidence for a
+// match. If that were only capped as the pairs are scored, a round could make the fit worse, and
+// the estimate could go round in circles.
+fn likeliest_rates(matches: Counts, chance: Counts) -> Rates {
+  (among_matches, by_chance) = (shares(matches), shares(chance))
+  if among_matches.different <= by_chance.different { return Rates { among_matches, by_chance } }
+
+  // The matches differ more often, as the imagined ones do on a field that hardly varies. The best
+  // fit is then one rate of differing for both, with the rest shared out as each one's agreements
+  // are.
+  overall = shares(matches.zip(chance, (a, b) => a + b))
+  Rates { among_matches: differing_as(overall, matches), by_chance: differing_as(overall, chance) }
+}
+
+fn differing_as(overall: ByGrade<F64>, counts: Counts) -> ByGrade<F64> {
+  agreements = shares(Counts { ..counts, different: 0.0 })
+  ByGrade {
+    ..agreements.map(share => share * (overall.equal + overall.close)),
+    different: overall.different,
   }
 }
 
-fn shares(real: Counts, imagined: Counts, was_given: ByGrade<Bool>) -> ByGrade<F64> {
-  counts = real
-    .zip(imagined, (a, b) => a + b)
-    .zip(was_given, (count, given) => if given { count } else { 0.0 })
+fn shares(counts: Counts) -> ByGrade<F64> {
   total = counts.equal + counts.close + counts.different
   counts.map(count => if count > 0.0 { count / total } else { 0.0 })
 }

@@ -65,6 +65,16 @@ test "a difference in a field that hardly varies doesn't count for a match" {
   expect settled([column], 100).rates[0].likelihood_ratio(:different) == 1.0
 }
 
+test "where matches would differ more often than chance pairs, both differ at the overall rate" {
+  rates = likeliest_rates(
+    Counts { equal: 3.0, close: 1.0, different: 4.0 },
+    Counts { equal: 10.0, close: 10.0, different: 4.0 },
+  )
+
+  expect rates.among_matches == ByGrade { equal: 0.5625, close: 0.1875, different: 0.25 }
+  expect rates.by_chance == ByGrade { equal: 0.375, close: 0.375, different: 0.25 }
+}
+
 test "a thousand fields don't overflow the odds" {
   others = Sample { counts: Counts { equal: 0.0, close: 0.0, different: 9998.0 }, scale: 1.0 }
   column = Column { name: "code", findings: [:equal(2), :different], others }

@@ -55,8 +55,7 @@ fn rate(rates: ByGrade<F64>, grade: Grade) -> F64 {
 // What a grade multiplies a pair's odds by, which is m / u.
 fn ratio(field: linkage.Field, grade: Grade) -> F64 {
   if grade == :missing { return 1.0 }
-  plain = rate(field.among_matches, grade) / rate(field.by_chance, grade)
-  if grade == :different { min(plain, 1.0) } else { plain }
+  rate(field.among_matches, grade) / rate(field.by_chance, grade)
 }
 
 // How likely a pair is to be a match, by its grades alone.
@@ -67,15 +66,24 @@ fn Case.probability(self, linked: Linkage, pair: Pair) -> F64 {
   odds / (1.0 + odds)
 }
 
-// Counts one field's grades, with each pair counting by `share`, and returns their rates. Each
-// grade that occurs gets its imagined pairs.
-fn Case.rates(self, field: Int, imagined: [F64], share: fn(Pair) -> F64) -> List<F64> {
-  counts = List.filled_by(3, i => {
+// Counts one field's grades, with each pair counting by `share`. Each grade that occurs gets its
+// imagined pairs.
+fn Case.counts(self, field: Int, imagined: [F64], share: fn(Pair) -> F64) -> List<F64> {
+  List.filled_by(3, i => {
     graded = @pairs().filter(pair => @grade(pair, field) == Grade.all[i])
     if graded.is_empty() { 0.0 } else { imagined[i] + graded.sum(pair => share(pair)) }
   })
+}
 
-  counts.map(count => if count == 0.0 { 0.0 } else { count / counts.sum() })
+// Returns the rates for one side's counts. If the matches differ more often than the chance pairs,
+// both sides take the rate at which all pairs differ.
+fn rates(side: [F64], matches: [F64], chance: [F64]) -> List<F64> {
+  if matches[2] * chance.sum() <= chance[2] * matches.sum() or side[0] + side[1] == 0.0 {
+    return side.map(count => if count == 0.0 { 0.0 } else { count / side.sum() })
+  }
+
+  differing = (matches[2] + chance[2]) / (matches.sum() + chance.sum())
+  side[..2].map(count => (1.0 - differing) * count / (side[0] + side[1])) + [differing]
 }
 
 // The prior is rounded to a hundredth of a bit, which can move a count by 0.35%, and the last round
@@ -87,14 +95,10 @@ fn is_near(learned: ByGrade<F64>, plain: [F64]) -> Bool {
 // The estimate has settled if one more round would give the same rates and the same prior.
 fn Case.expect_settled(self, linked: Linkage) {
   for i, field in linked.model.fields {
-    expect is_near(
-      field.among_matches,
-      @rates(i, [2.0, 0.5, 0.5], pair => @probability(linked, pair)),
-    )
-    expect is_near(
-      field.by_chance,
-      @rates(i, [0.5, 0.5, 0.5], pair => 1.0 - @probability(linked, pair)),
-    )
+    matched = @counts(i, [2.0, 0.5, 0.5], pair => @probability(linked, pair))
+    chance = @counts(i, [0.5, 0.5, 0.5], pair => 1.0 - @probability(linked, pair))
+    expect is_near(field.among_matches, rates(matched, matched, chance))
+    expect is_near(field.by_chance, rates(chance, matched, chance))
   }
 
   // One imagined pair is split between the matches and the rest.
