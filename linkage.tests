@@ -56,6 +56,10 @@ test "a decision is explained a field at a time" {
     "field 2   +5.63  close, shared by 2 records",
     "score    +15.17  match, 99.948% likely",
   ]
+
+  against = linkage.explain(linkage.decisions[1]).lines()
+  expect against.size == 4 and against.all(line => line.contains(" -"))
+  expect against[0].ends_with("  different") and against[3].ends_with("  nonmatch, 0.000% likely")
 }
 
 // With the imagined pairs, m is about 22 / 22.5 and u is about 0.5 / 381.
@@ -66,6 +70,23 @@ test "the table of weights leaves out grades that were never given" {
     "field    grade      among matches  by chance  weight",
     "field 0  equal            97.777%     0.131%   +9.54",
     "field 0  different         2.223%    99.869%   -5.49",
+  ]
+}
+
+// With the imagined pairs, field 0's m is about 19, 3.5 and 0.5 in 23, and field 1's 21, 1.5 and
+// 0.5.
+test "the table of weights has each field's own rates and weight in the row for each grade" {
+  var right = copy twenty
+  for i in 0..3 { right[i][0] = some(i * 10 + 1) }
+  right[3][1] = some(61)
+  right[4][2] = some(5)
+  expect linked(twenty, right, all_pairs(20, 20)).weight_table().lines()[1..7] == [
+    "field 0  equal            82.606%     0.131%   +9.30",
+    "field 0  close            15.217%     0.131%   +6.86",
+    "field 0  different         2.177%    99.738%   -5.52",
+    "field 1  equal            91.302%     0.131%   +9.44",
+    "field 1  close             6.522%     0.131%   +5.64",
+    "field 1  different         2.177%    99.738%   -5.52",
   ]
 }
 
