@@ -160,6 +160,8 @@ pub fn Linker.compare<Left, Right, Value: Key + Copy + Owned>(
 
 // A comparison for a field whose values are either the same or not.
 pub fn exactly<Value: Equal>(a: Value, b: Value) -> Grade {
+  claim (result == :equal) == (a == b), result is :equal | :different
+
   if a == b { :equal } else { :different }
 }
 

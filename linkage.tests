@@ -25,6 +25,9 @@ fn linked(
 
 const twenty: List<Record> = List.filled_by(20, i => [some(i * 10), some(i * 20), some(i * 30)])
 
+expect exactly("emma", "emma") == :equal
+expect exactly("emma", "Emma") == :different
+
 test "a list is linked with its own copy" {
   linkage = linked(twenty, twenty, all_pairs(20, 20))
   expect linkage.model.fields.map(field => field.name) == ["field 0", "field 1", "field 2"]
@@ -88,6 +91,21 @@ test "the table of weights has each field's own rates and weight in the row for 
     "field 1  close             6.522%     0.131%   +5.64",
     "field 1  different         2.177%    99.738%   -5.52",
   ]
+}
+
+test "an explanation counts the holders of a value in both lists" {
+  var right = copy twenty
+  for i in 1..=3 { right[i][0] = some(0) }
+  linkage = linked(twenty, right, all_pairs(20, 20))
+  expect linkage.explain(linkage.decisions[0]).lines()[0].ends_with("equal, shared by 5 records")
+}
+
+test "the table of weights keeps a grade that hardly ever occurs by chance" {
+  numbers = List.filled_by(400, i => i)
+  var linker = Linker.new(numbers, numbers, numbers.map(i => Pair { left: i, right: i }))
+  for name in ["a", "b", "c"] { linker.compare(name, a => some(a), b => some(b), exactly) }
+  row = linker.link().weight_table().lines()[1].words().list()
+  expect row[..2] == ["a", "equal"] and row[3] == "0.000%"
 }
 
 test "the options move the thresholds, and leave the scores alone" {

@@ -45,6 +45,14 @@ test "an estimate that hasn't settled isn't returned" {
   expect estimate(drawn_columns(0.0), 200, 200, 3) is none
 }
 
+test "the first guess at the number of matches isn't kept when no candidate could be one" {
+  others = Sample { counts: Counts { equal: 10.0, close: 0.0, different: 9980.0 }, scale: 1.0 }
+  column = Column { name: "code", findings: List.filled(10, Finding.different), others }
+
+  // The first guess is 5 of the 10,000 pairs.
+  expect settled(List.filled(20, column), 100).prior_odds * 10_000.0 < 0.01
+}
+
 test "the pairs that aren't candidates count as chance pairs" {
   others = Sample { counts: Counts { equal: 100.0, close: 0.0, different: 9900.0 }, scale: 100.0 }
   column = Column { name: "code", findings: List.filled(500, Finding.equal(2)), others }

@@ -18,6 +18,7 @@ test "equal probabilities leave nothing to review" {
 
 test "good prior odds alone don't make a match" {
   expect thresholds_at(0.05, 0.95, 20).verdict(0) == :review
+  expect thresholds_at(0.05, 0.95, 20).verdict(0.01) == :match
 }
 
 test "any two probabilities give thresholds" (a: Probability, b: Probability, prior: i16) {
