@@ -31,6 +31,8 @@ pub fn compare<Value: Key + Copy + Owned>(
   }
 
   holders = count_holders(left, right)
+
+  // No record holds two values, so in each list the holders of unlike values can just be added up.
   prove every a: Value {
     every b: Value {
       records_holding(a, b, left, right)
@@ -38,7 +40,7 @@ pub fn compare<Value: Key + Copy + Owned>(
     }
   } by {
     each_holder_counts_once(a, b, left)
-    each_holder_counts_once(a, b, right)
+    each_holder_counts_once(a, b, right)  // The same goes for the right list.
   }
 
   findings = candidates.keys().map(pair => find(left[pair.left], right[pair.right], holders, grade))
