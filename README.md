@@ -97,11 +97,26 @@ Whenever `link` returns a result (proved.stet):
 
 - Every candidate pair has exactly one verdict, and no other pair has one.
 - A higher score never has a worse verdict.
-- A field that's graded `missing` adds exactly 0 to the score. Passing your records' values to the grading is only tested.
-- Of two pairs that are both `equal` on a field, or both `close`, the one whose values were counted in fewer records gets at least as much for it. The counting itself is only tested.
+- A pair's evidence for a field is what your comparison says of that pair's own two values, the left one first. An agreement shows the true number of records, in both lists, that hold either value.
+- A field adds exactly 0 to the score if either record's value is none, or if your comparison says `missing`. One that's `different` never adds more than 0.
+- Of two pairs that are both `equal` on a field, or both `close`, the one whose values fewer records hold gets at least as much for it.
 - A pair's evidence adds up to its score exactly.
-- A match is `equal` or `close` on at least one field.
+- Two records are only a match if your comparisons call them `equal` or `close` on at least one field.
 
-The generic calls are proved for records of whole numbers.
+Of the calls themselves (linkage.stet):
 
-How good the weights are is only tested. The tests recover known rates from generated data, and link made-up lists of 1,000 people, where at least 99% of the matches have to be true, and 95% of the true pairs among the candidates have to be matched. That `link` returns a result at all is only tested too. It hasn't been tried on real labeled data. The ranges of the options, and indexes and sums that aren't proved safe, are checked at run time.
+- `Linker.new` fails just when a pair is outside the lists. `compare` fails just when its name has been used, and then changes nothing.
+- `link` fails with `:no_fields` just when there are none, and never returns more matches than `max_matches` allows.
+- `with_verdict` lists all the decisions with that verdict and no others, with the highest score first.
+
+**Where the proofs stop.** Stet proves generic code for the types that it's given. The first list is proved for records whose fields are whole numbers, with any sample size, any options, and any comparison that has no effects and always gives the same grade for the same values. The proofs say nothing about a call that panics.
+
+## What's only tested
+
+- **How good the weights are.** The proofs would hold if every weight were 0. The tests recover known rates from generated data, and check the rates, weights and verdicts for small generated lists against a slow, plain model (tests/plain_model.tests). On made-up lists of 1,000 and of 500,000 people, at least 99% of the matches have to be true, and 95% of the true pairs among the candidates have to be matched. It hasn't been tried on real labeled data.
+- **The sample of other pairs:** that it keeps to `sample_size`, reaches all of both lists evenly, leaves out the candidates, and is the same each time.
+- **That the thresholds stand for the probabilities in `Options`.**
+- **That the weights settle,** so that `link` returns a result at all.
+- **The text** of `weight_table` and `explain`, and the example above.
+
+The ranges of the options and of `sample_size`, and indexes and sums that aren't proved safe, are checked at run time.
