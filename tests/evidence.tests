@@ -1,0 +1,40 @@
+// Checks that no finding is worth more than it can be, however the weights were worked out.
+import linkage { Grade, Linkage, Linker, Pair }
+
+data Product { id: Int, name: Int?, code: Int?, brand: Int, price: Int }
+
+fn within_percent(a: Int, b: Int, percent: Int) -> Grade {
+  if a == b { :equal } else if (a - b).abs() * 100 <= a * percent { :close } else { :different }
+}
+
+fn linked(left: [Product], right: [Product], close_percent: Int) -> Linkage {
+  candidates = List.filled_by(left.size * right.size, i => {
+    Pair { left: i / right.size, right: i % right.size }
+  })
+
+  var linker = Linker.new(left, right, candidates)
+  linker.compare("name", a => a.name, b => b.name, linkage.exactly)
+  linker.compare("code", a => a.code, b => b.code, linkage.exactly)
+  linker.compare("brand", a => a.brand, b => b.brand, linkage.exactly)
+  linker.compare("price", a => a.price, b => b.price, (a, b) => within_percent(a, b, close_percent))
+  linker.link()
+}
+
+// The other shop charges a cent more for every second product.
+fn repriced(products: [Product]) -> List<Product> {
+  products.map(product => Product { ..product, price: product.price + product.id % 2 })
+}
+
+// In each shop, 7 products have the brand, and about 40 have a price within 10% of 50.00.
+test "a brand and a similar price don't make a match, even where many products cost 9.99" {
+  catalog = List.filled_by(300, id => {
+    price = if id % 3 == 0 { 999 } else { 3000 + 17 * id }
+    Product { id, name: id, code: id, brand: id % 50, price }
+  })
+
+  left = catalog + [Product { id: 300, name: none, code: none, brand: 0, price: 5000 }]
+  right = repriced(catalog) + [Product { id: 301, name: none, code: none, brand: 0, price: 5400 }]
+  matches = linked(left, right, 10).with_verdict(:match)
+  expect matches.filter(each => left[each.pair.left].id != right[each.pair.right].id).size == 0
+  expect matches.size == 300
+}
