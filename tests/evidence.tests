@@ -1,5 +1,6 @@
 // Checks that no finding is worth more than it can be, however the weights were worked out.
 import linkage { Grade, Linkage, Linker, Pair }
+import random
 
 data Product { id: Int, name: Int?, code: Int?, brand: Int, price: Int }
 
@@ -37,4 +38,28 @@ test "a brand and a similar price don't make a match, even where many products c
   matches = linked(left, right, 10).with_verdict(:match)
   expect matches.filter(each => left[each.pair.left].id != right[each.pair.right].id).size == 0
   expect matches.size == 300
+}
+
+type Percent = Int where 0 <= it <= 50
+
+// A weight of w bits says that a finding is 2^w times as common among matches as by chance. So over
+// the chance pairs, 2^w averages at most 1 if the weights are honest. Twice that allows for how
+// far lists as short as these stray from their own rates.
+test "no field makes chance pairs look like matches on average" (
+  seed: u32,
+  percent_at_one_price: Percent,
+  close_percent: Percent,
+) {
+  var rng = random.new(seed)
+  catalog = List.filled_by(50, id => {
+    price = if rng.below(100) < percent_at_one_price { 999 } else { 2000 + rng.below(8000) }
+    Product { id, name: id, code: id, brand: rng.below(5), price }
+  })
+
+  decided = linked(catalog, repriced(catalog), close_percent).decisions
+  chance_pairs = decided.filter(decision => decision.pair.left != decision.pair.right)
+  for field in 0..4 {
+    total = chance_pairs.sum(decision => F64(decision.evidence[field].weight).exp2())
+    expect total / F64(chance_pairs.size) <= 2.0
+  }
 }
