@@ -79,7 +79,7 @@ demo/main.stet is a fuller start, with two CSV files of different shapes and a c
 
 ## How it scores
 
-A grade's weight is log2(m / u) bits, where m is how often it occurs among matches, and u is how often among all other pairs of the two lists. Expectation-maximization estimates both. An agreement then gains or loses by how many records share its value. A pair's score is the sum of its fields' weights.
+A grade's weight is log2(m / u) bits, where m is how often it occurs among matches, and u is how often among all other pairs of the two lists. Expectation-maximization estimates both. An `equal` then gains or loses by how many records share its value. A `close` can only lose, since a rare value may still be close to many. A pair's score is the sum of its fields' weights.
 
 To see what happens by chance, `compare` also grades up to 200,000 pairs that aren't candidates, which its `sample_size` argument changes. So you can pick candidates by the same fields that you compare. The sample's seed is fixed, so the same input always gives the same result.
 
@@ -90,6 +90,7 @@ Two lists of 500,000 records, with 4.2 million candidates and five cheap compari
 - **Use fields that are independent.** A town and its postcode say the same thing, and would count twice. Make them one field, which is `:close` if only the towns agree. When such fields lead to more matches than records, `link` fails with `:too_many_matches`. Milder cases aren't detected, and can give false matches.
 - **Use at least three.** With fewer, the data can't determine the weights, and they lean on the first guess.
 - **Tidy a value as you return it,** since rarity goes by `==`. Return none for a blank or an "unknown", or two of them will agree.
+- **Grade a tolerance as `close`,** and keep `equal` for the same value. If prices within 10% are `equal`, an odd price gets a bonus that it hasn't earned.
 
 ## What's proved
 
@@ -113,7 +114,7 @@ Of the calls themselves (linkage.stet):
 
 ## What's only tested
 
-- **How good the weights are.** The proofs would hold if every weight were 0. The tests recover known rates from generated data, and check the rates, weights and verdicts for small generated lists against a slow, plain model (tests/plain_model.tests). On made-up lists of 1,000 and of 500,000 people, at least 99% of the matches have to be true, and 95% of the true pairs among the candidates have to be matched. It hasn't been tried on real labeled data.
+- **How good the weights are.** The proofs would hold if every weight were 0. The tests recover known rates from generated data, and check the rates, weights and verdicts for small generated lists against a slow, plain model (tests/plain_model.tests). They also check, on generated catalogs, that no field makes chance pairs look like matches on average (tests/evidence.tests). On made-up lists of 1,000 and of 500,000 people, at least 99% of the matches have to be true, and 95% of the true pairs among the candidates have to be matched. It hasn't been tried on real labeled data.
 - **The sample of other pairs:** that it keeps to `sample_size`, reaches all of both lists evenly, leaves out the candidates, and is the same each time.
 - **That the thresholds stand for the probabilities in `Options`.**
 - **That the weights settle,** so that `link` returns a result at all.

@@ -38,14 +38,15 @@ pub fn learn(column: Column, rates: Rates, probabilities: [F64]) -> Field {
 }
 
 // Returns what a finding adds to a pair's score. An agreement gains one bit each time that the
-// number of other records with its value is halved.
+// number of other records with its value is halved. But `close` never rises above its usual weight,
+// since a value that few records hold, such as an odd price, can still be close to many.
 pub fn Field.weigh(self, finding: Finding) -> Bits {
   claim if finding is :missing { result == 0 }
   claim if finding is :different { result <= 0 }
 
   match finding {
     :equal(holders) => @weights.equal + @usual_if_equal - commonness(holders)
-    :close(holders) => @weights.close + @usual_if_close - commonness(holders)
+    :close(holders) => @weights.close + min(@usual_if_close - commonness(holders), 0)
     :different => @weights.different
     :missing => 0
   }

@@ -18,12 +18,13 @@ test "a grade's weight is the logarithm of m over u" {
   expect field.weigh(:missing) == 0
 }
 
-test "a value gains or loses by how its holders compare with the average match's" {
+test "an equal value gains or loses by how common it is, and a close one only loses" {
   // The matches' equal values have 8 other holders on average, and their close ones have 16.
   field = surname([:equal(5), :equal(13), :equal(900), :close(17)], [1.0, 1.0, 0.0, 1.0])
   expect field.weigh(:equal(2)) == 9
   expect field.weigh(:equal(9)) == 6
   expect field.weigh(:equal(33)) == 4
-  expect field.weigh(:close(5)) == 5
+  expect field.weigh(:close(5)) == 3
   expect field.weigh(:close(17)) == 3
+  expect field.weigh(:close(65)) == 1
 }

@@ -115,7 +115,8 @@ fn Case.weight(self, linked: Linkage, pair: Pair, field: Int) -> F64 {
   alike = @candidates.filter(other => @grade(other, field) == grade)
   usual = alike.sum(other => @probability(linked, other) * @other_holders(other, field))
     / alike.sum(other => @probability(linked, other))
-  plain + (usual / @other_holders(pair, field)).log2()
+  for_rarity = (usual / @other_holders(pair, field)).log2()
+  if grade == :close and for_rarity > 0.0 { plain } else { plain + for_rarity }
 }
 
 fn Case.expect_plain_decisions(self, linked: Linkage) {
