@@ -221,6 +221,16 @@ test "a comparison is run on as many other pairs as sample_size allows" {
   expect calls == others
 }
 
+test "where every pair is a candidate, a small sample loses no matches" {
+  var linker = Linker.new(twenty, twenty, all_pairs(20, 20))
+  for i in 0..3 {
+    linker.compare("field {i}", record => record[i], record => record[i], within_one, 1)
+  }
+
+  expect linker.link().with_verdict(:match).size == 20
+  expect linker.link() == linked(twenty, twenty, all_pairs(20, 20))
+}
+
 test "by default the sample is 200,000 pairs" {
   numbers = List.filled_by(500, i => i)
   var linker = Linker.new(numbers, numbers, []), calls = 0
