@@ -87,3 +87,31 @@ test "a random sample leaves out the candidates, and still estimates the other p
   expect others.counts.equal == 0.0
   expect (others.counts.different * others.scale - 2500.0).abs() < 200.0
 }
+
+type Few = Int where 0 <= it <= 5
+type Values = List<Few?> where it.size <= 8
+type SampleSize = Size where 1 <= it <= 70
+
+test "the sample is as large as it may be, and stands for just the pairs that aren't candidates" (
+  left: Values,
+  right: Values,
+  is_candidate: [Bool; 64],
+  sample_size: SampleSize,
+) {
+  var candidates = Set<Pair>(), other_count = 0
+  for i, a in left {
+    for j, b in right {
+      if is_candidate[8 * i + j] {
+        candidates.add(Pair { left: i, right: j })
+      } else if a is not none and b is not none {
+        other_count += 1
+      }
+    }
+  }
+
+  others = compare("n", left, right, candidates, sample_size, (a, b) => within_one(a, b)).others
+  graded = others.counts.equal + others.counts.close + others.counts.different
+  expect graded == F64(min(sample_size, other_count))
+  expect others.scale
+    == if other_count <= sample_size { 1.0 } else { F64(other_count) / F64(sample_size) }
+}
