@@ -132,11 +132,15 @@ fn sample_others<Value>(
   sample_size: Size,
   grade: fn(Value, Value) -> Grade,
 ) -> Sample {
+  (lefts, rights) = (present(left), present(right))
+  other_count = i128(lefts.size) * rights.size
+    - candidates.count(pair => left[pair.left] is not none and right[pair.right] is not none)
+
   var counts = grades.no_counts
-  scale = visit_sample(present(left), present(right), sample_size, pair => {
-    if not candidates.has(pair) and left[pair.left] is some(a) and right[pair.right] is some(b) {
-      grades.add(edit counts, grade(a, b), 1.0)
-    }
+  scale = visit_sample(lefts, rights, candidates, other_count, sample_size, pair => {
+    a = left[pair.left] else panic("the left record has the field")
+    b = right[pair.right] else panic("the right record has the field")
+    grades.add(edit counts, grade(a, b), 1.0)
   })
 
   Sample { counts, scale }
@@ -151,23 +155,35 @@ fn present<Value>(values: [Value?]) -> List<Int> {
   positions
 }
 
-// Visits every pair of these records, or `size` random ones if there are more than that. Returns
-// how many pairs each visit stands for.
-fn visit_sample(lefts: [Int], rights: [Int], size: Size, visit: fn(Pair)) -> F64 {
-  pair_count = i128(lefts.size) * rights.size
-  if pair_count <= size {
+// Visits the `other_count` pairs of these records that aren't candidates, or `size` random ones if
+// there are more than that. Returns how many pairs each visit stands for.
+fn visit_sample(
+  lefts: [Int],
+  rights: [Int],
+  candidates: Set<Pair>,
+  other_count: i128,
+  size: Size,
+  visit: fn(Pair),
+) -> F64 {
+  if other_count <= size {
     for left in lefts {
-      for right in rights { visit(Pair { left, right }) }
+      for right in rights {
+        if not candidates.has(Pair { left, right }) { visit(Pair { left, right }) }
+      }
     }
 
     return 1.0
   }
 
-  // The seed is fixed, so that the same input always gets the same verdicts.
-  var rng = random.new(1969)
-  for _ in 0..size {
-    visit(Pair { left: lefts[rng.below(lefts.size)], right: rights[rng.below(rights.size)] })
+  // The seed is fixed, so that the same input always gets the same verdicts. On average, fewer
+  // draws are thrown away than there are candidates.
+  var rng = random.new(1969), visits = 0
+  while visits < size {
+    pair = Pair { left: lefts[rng.below(lefts.size)], right: rights[rng.below(rights.size)] }
+    if candidates.has(pair) { continue }
+    visit(pair)
+    visits += 1
   }
 
-  F64(pair_count) / F64(size)
+  F64(other_count) / F64(size)
 }

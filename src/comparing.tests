@@ -64,7 +64,7 @@ test "a random sample reaches every record of both lists, and pairs them evenly"
   lefts = List.filled_by(left_size, i => 2 * i)
   rights = List.filled_by(right_size, i => 3 * i)
   var drawn = List<Pair>()
-  scale = visit_sample(lefts, rights, 40_000, pair => drawn.push(pair))
+  scale = visit_sample(lefts, rights, pairs([]), 400_000, 40_000, pair => drawn.push(pair))
   expect drawn.size == 40_000 and scale == 10.0
   expect Set.of(drawn.map(pair => pair.left)) == Set.of(lefts)
   expect Set.of(drawn.map(pair => pair.right)) == Set.of(rights)
