@@ -37,6 +37,12 @@ test "a list is linked with its own copy" {
   }
 }
 
+test "records that agree on the only field go to review" {
+  var linker = Linker.new(twenty, twenty, List.filled_by(20, i => Pair { left: i, right: i }))
+  linker.compare("code", record => record[0], record => record[0], exactly)
+  expect linker.link().with_verdict(:review).size == 20
+}
+
 test "a pair that's given twice gets one verdict, and counts once" {
   once = all_pairs(20, 20)
   expect linked(twenty, twenty, once + once[..30]) == linked(twenty, twenty, once)
