@@ -43,6 +43,39 @@ test "records that agree on the only field go to review" {
   expect linker.link().with_verdict(:review).size == 20
 }
 
+type FieldKind = unique | blank | always_equal | always_different
+type FieldKinds = List<FieldKind> where it.size <= 4
+type ListSize = Size where 2 <= it <= 30
+
+test "a record with a unique code is never a nonmatch for its own copy, whatever else is compared" (
+  size: ListSize,
+  other_fields: FieldKinds,
+  tries_every_pair: Bool,
+) {
+  codes = List.filled_by(size, i => i)
+  candidates = all_pairs(size, size).filter(pair => tries_every_pair or pair.left == pair.right)
+  var linker = Linker.new(codes, codes, candidates)
+  linker.compare("code", a => some(a), b => some(b), exactly)
+  for i, kind in other_fields {
+    linker.compare(
+      "field {i}",
+      a => some(a),
+      b => some(b),
+      (a, b) => match kind {
+        :unique => exactly(a, b)
+        :blank => :missing
+        :always_equal => :equal
+        :always_different => :different
+      },
+    )
+  }
+
+  for decision in linker.link().decisions {
+    expect decision.verdict
+      != if decision.pair.left == decision.pair.right { :nonmatch } else { :match }
+  }
+}
+
 test "a pair that's given twice gets one verdict, and counts once" {
   once = all_pairs(20, 20)
   expect linked(twenty, twenty, once + once[..30]) == linked(twenty, twenty, once)
