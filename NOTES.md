@@ -18,6 +18,7 @@
 - Weights, scores and thresholds are rounded to a hundredth of a bit. A score that's exactly on a threshold gets the better verdict.
 - `different` never has a positive weight. If matches would differ on a field more often than chance pairs do, both are given the rate at which all pairs differ, so its weight is 0.
 - A match needs a score above 0, however good the prior odds are.
+- If fewer than two fields give more than one grade besides `missing`, no pair is a match, whatever `match_from` is. The number of matches is then taken to be half the shorter list, or half the candidates if they're fewer, and that decides who goes to review.
 - A grade that a field's comparison never gave has rates of 0 and a weight of 0.
 - A few imaginary pairs are added to every count, so no weight is infinite, and short lists get cautious weights.
 - Where two unlike values are graded `equal` or `close`, the records that hold either one count toward how common they are.

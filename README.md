@@ -88,7 +88,7 @@ Two lists of 500,000 records, with 4.2 million candidates and five cheap compari
 ## Choosing fields
 
 - **Use fields that are independent.** A town and its postcode say the same thing, and would count twice. Make them one field, which is `:close` if only the towns agree. When such fields lead to more matches than records, `link` fails with `:too_many_matches`. Milder cases aren't detected, and can give false matches.
-- **Use at least three.** With fewer, the data can't determine the weights, and they lean on the first guess.
+- **Use at least three.** With two, the data can't determine the weights, and matches may be missed. With one, nothing is a match, and the likelier pairs go to review. A field that gives every pair the same grade, or is always missing, doesn't count.
 - **Tidy a value as you return it,** since rarity goes by `==`. Return none for a blank or an "unknown", or two of them will agree.
 - **Grade a tolerance as `close`,** and keep `equal` for the same value. If prices within 10% are `equal`, an odd price gets a bonus that it hasn't earned.
 

@@ -228,7 +228,14 @@ fn learn(columns: [Column], left_size: Size, right_size: Size, options: Options)
   })
 
   prior = bits.of_ratio(estimate.prior_odds)
-  thresholds = verdicts.thresholds_at(options.review_from, options.match_from, prior)
+  var thresholds = verdicts.thresholds_at(options.review_from, options.match_from, prior)
+
+  // A guess at the number of matches is enough for a review, but not for a match.
+  if not learning.can_count_matches(estimate.rates) {
+    out_of_reach = fields.sum(field => weights.best_weight(field)) + 0.01
+    thresholds.match_from = max(thresholds.match_from, out_of_reach)
+  }
+
   Model { fields, prior, thresholds }
 }
 

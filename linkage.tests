@@ -43,6 +43,18 @@ test "records that agree on the only field go to review" {
   expect linker.link().with_verdict(:review).size == 20
 }
 
+// One value is common, so by the first guess the rare one would be 99% likely.
+test "one field alone makes no match, however rare the value" {
+  left = List.filled_by(2000, i => if i < 40 { 0 } else { i })
+  right = List.filled_by(2000, i => if i < 40 { 0 } else { i + 1959 })
+  candidates = all_pairs(40, 40) + [Pair { left: 1999, right: 40 }]
+  var linker = Linker.new(left, right, candidates)
+  linker.compare("code", a => some(a), b => some(b), exactly)
+  linkage = linker.link()
+  rare = linkage.decisions[1600]
+  expect linkage.model.probability(rare.score) > 0.95 and rare.verdict == :review
+}
+
 type FieldKind = unique | blank | always_equal | always_different
 type FieldKinds = List<FieldKind> where it.size <= 4
 type ListSize = Size where 2 <= it <= 30

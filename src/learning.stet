@@ -67,10 +67,23 @@ pub fn estimate(
       return Estimate { rates, prior_odds, probabilities, rounds: round }
     }
 
-    matches = patterns.sum(pattern => pattern.pairs * pattern.probability)
+    if can_count_matches(rates) {
+      matches = patterns.sum(pattern => pattern.pairs * pattern.probability)
+    }
   }
 
   none
+}
+
+// Matches only show themselves by agreeing on several fields at once, so it takes two fields that
+// tell pairs apart. With fewer, the first guess has to stand, since the imagined pairs alone would
+// wear it down to none.
+pub fn can_count_matches(rates: [Rates]) -> Bool {
+  rates.count(field => field.grades_given() >= 2) >= 2
+}
+
+fn Rates.grades_given(self) -> Int {
+  [@by_chance.equal, @by_chance.close, @by_chance.different].count(rate => rate > 0.0)
 }
 
 // Returns the distinct patterns, and the position of each candidate's pattern among them.

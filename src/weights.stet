@@ -52,6 +52,20 @@ pub fn Field.weigh(self, finding: Finding) -> Bits {
   }
 }
 
+// Returns the most that a field can add to a pair's score.
+pub fn best_weight(field: Field) -> Bits {
+  claim every finding: Finding { field.weigh(finding) <= result }
+
+  prove every holders: Holders {
+    field.weigh(:equal(holders)) <= field.weigh(:equal(2))
+      and field.weigh(:close(holders)) <= field.weigh(:close(2))
+  } by {
+    rare_is_worth_no_less(field, 2, holders)
+  }
+
+  max(max(field.weigh(:equal(2)), field.weigh(:close(2))), 0)
+}
+
 pub proof fn rare_is_worth_no_less(field: Field, rare: Holders, common: Holders) {
   require rare <= common
 

@@ -92,6 +92,15 @@ fn is_near(learned: ByGrade<F64>, plain: [F64]) -> Bool {
   [0, 1, 2].all(i => (rate(learned, Grade.all[i]) - plain[i]).abs() <= 0.016 * plain[i])
 }
 
+// Whether two or more fields give some pairs one grade and some another, apart from `missing`.
+fn Case.has_two_fields_that_vary(self) -> Bool {
+  varying = [0, 1, 2].count(field => {
+    Set.of(@pairs().map(pair => @grade(pair, field)).filter(grade => grade != :missing)).size > 1
+  })
+
+  varying >= 2
+}
+
 // The estimate has settled if one more round would give the same rates and the same prior.
 fn Case.expect_settled(self, linked: Linkage) {
   for i, field in linked.model.fields {
@@ -101,8 +110,13 @@ fn Case.expect_settled(self, linked: Linkage) {
     expect is_near(field.by_chance, rates(chance, matched, chance))
   }
 
+  matches = if @has_two_fields_that_vary() {
+    @pairs().sum(pair => @probability(linked, pair))
+  } else {
+    F64(min(@candidates.size, min(@left.size, @right.size))) / 2.0
+  }
+
   // One imagined pair is split between the matches and the rest.
-  matches = @pairs().sum(pair => @probability(linked, pair))
   predicted = linked.model.probability(0) * F64(@pairs().size + 1)
   expect 0.984 * matches <= predicted <= 1.016 * (matches + 1.0)
 }
@@ -121,6 +135,7 @@ fn Case.weight(self, linked: Linkage, pair: Pair, field: Int) -> F64 {
 
 fn Case.expect_plain_decisions(self, linked: Linkage) {
   expect linked.decisions.map(decision => decision.pair) == @candidates
+  can_match = @has_two_fields_that_vary()
   for decision in linked.decisions {
     // Three roundings go into a weight, and the prior's can move `usual` by as much as a fourth.
     for field, item in decision.evidence {
@@ -130,7 +145,7 @@ fn Case.expect_plain_decisions(self, linked: Linkage) {
 
     // The odds of 95% are 19 to 1, which is 4.25 bits.
     log_odds = linked.model.prior + decision.score
-    expect (decision.verdict == :match) == (log_odds >= 4.25 and decision.score > 0)
+    expect (decision.verdict == :match) == (can_match and log_odds >= 4.25 and decision.score > 0)
     expect (decision.verdict == :nonmatch) == (log_odds < -4.25)
   }
 }
