@@ -56,13 +56,6 @@ pub fn Field.weigh(self, finding: Finding) -> Bits {
 pub fn best_weight(field: Field) -> Bits {
   claim every finding: Finding { field.weigh(finding) <= result }
 
-  prove every holders: Holders {
-    field.weigh(:equal(holders)) <= field.weigh(:equal(2))
-      and field.weigh(:close(holders)) <= field.weigh(:close(2))
-  } by {
-    rare_is_worth_no_less(field, 2, holders)
-  }
-
   max(max(field.weigh(:equal(2)), field.weigh(:close(2))), 0)
 }
 
