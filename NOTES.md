@@ -1,6 +1,7 @@
 # Notes
 
 ## Open questions
+- **Should being a candidate count as evidence?** Here it doesn't, so whatever picked the candidates has to be compared too. With 20,000 made-up people a side, picked by postcode and compared by given name, surname and street, 310 of the 312 true pairs were nonmatches, with no warning. Comparing the postcode as well matched 280. The alternative is to count chance agreement among the candidates alone, which the next question gives the cost of.
 - **Which pairs are the "chance pairs"?** Here they're all the pairs of the two lists that aren't matches, and not only those among the candidates. Candidates are picked for looking alike, so they'd make agreement by chance seem far commoner than it is. A comparison is therefore also called on some pairs that aren't candidates.
 - **Where does review begin and end?** The spec doesn't say. By default a pair is a match from a probability of 95%, and goes to review from 5%. The caller can change both.
 - **May a record match several others?** Here it may, since the spec gives each pair a verdict by its score alone. But a result with more matches than there are records is refused, unless the caller raises `max_matches`, because it usually means that the model learned the wrong thing.

@@ -11,7 +11,7 @@ fn Lists.true_matches(self, decisions: [Decision]) -> Int {
 
 type Search = one_key | two_keys | only_true_matches
 
-test "nearly every match is found, and hardly any is false, however the candidates were picked" {
+test "five fields find nearly every match, and hardly a false one, with three kinds of search" {
   lists = generate(1, 1000, each(100, 500, 1000))
   linked = lists.link(match each(Search.all) {
     :one_key => lists.pairs_sharing(person => person.given)
@@ -25,6 +25,22 @@ test "nearly every match is found, and hardly any is false, however the candidat
   expect lists.true_matches(matches) * 100 >= total * 95
   expect lists.true_matches(linked.with_verdict(:nonmatch)) * 100 <= total * 2
   expect linked.with_verdict(:review).size * 100 <= total * 10
+}
+
+// Without the postcode, none of these are matched. That's the first open question in NOTES.md.
+test "three weak fields find most matches if the key that picked the candidates is compared too" {
+  set_time_limit(120s)
+  lists = generate(7, 20_000, 400)
+  var linker = Linker.new(lists.left, lists.right, lists.pairs_sharing(person => person.postcode))
+  linker.compare("given", a => a.given, b => b.given, by_spelling)
+  linker.compare("surname", a => a.surname, b => b.surname, by_spelling)
+  linker.compare("street", a => a.street, b => b.street, by_spelling)
+  linker.compare("postcode", a => a.postcode, b => b.postcode, by_spelling)
+  linked = linker.link()
+
+  matches = linked.with_verdict(:match)
+  expect lists.true_matches(matches) * 100 >= matches.size * 99
+  expect lists.true_matches(matches) * 100 >= lists.true_matches(linked.decisions) * 85
 }
 
 test "lists with nobody in common have no matches" {
