@@ -90,7 +90,7 @@ Two lists of 500,000 records, with 4.2 million candidates and five cheap compari
 - **Compare whatever you picked the candidates by.** If they're the pairs that share a postcode, make the postcode a field. Being a candidate isn't evidence by itself, and without that field `link` can reject every true match, and give no warning.
 - **Use fields that are independent.** A town and its postcode say the same thing, and would count twice. Make them one field, which is `:close` if only the towns agree. When such fields lead to more matches than records, `link` fails with `:too_many_matches`. Milder cases aren't detected, and can give false matches.
 - **Use at least three.** With two, the data can't determine the weights, and matches may be missed. With one, nothing is a match, and the likelier pairs go to review. A field that gives every pair the same grade, or is always missing, doesn't count.
-- **Tidy a value as you return it,** since rarity goes by `==`. Return none for a blank or an "unknown", or two of them will agree.
+- **Tidy a value as you return it,** since rarity goes by `==`. Return none for a blank or an "unknown", or two of them will agree. Grading it `:missing` also adds 0, but those pairs use up the sample, so a field that few records have gets far too little weight.
 - **Grade a tolerance as `close`,** and keep `equal` for the same value. If prices within 10% are `equal`, an odd price gets a bonus that it hasn't earned.
 
 ## What's proved
@@ -116,9 +116,10 @@ Of the calls themselves (linkage.stet):
 ## What's only tested
 
 - **How good the weights are.** The proofs would hold if every weight were 0. The tests recover known rates from generated data, and check the rates, weights and verdicts for small generated lists against a slow, plain model (tests/plain_model.tests). They also check, on generated catalogs, that no field makes chance pairs look like matches on average (tests/evidence.tests). On made-up lists of 1,000 and of 500,000 people, at least 99% of the matches have to be true, and 95% of the true pairs among the candidates have to be matched. It hasn't been tried on real labeled data.
-- **The sample of other pairs:** that it keeps to `sample_size`, reaches all of both lists evenly, leaves out the candidates, and is the same each time.
+- **The sample of other pairs:** that it's as large as `sample_size` allows, reaches all of both lists evenly, leaves out the candidates, and is the same each time.
 - **That the thresholds stand for the probabilities in `Options`.**
-- **That the weights settle,** so that `link` returns a result at all.
+- **That `link` returns a result at all.** The proofs would hold if it always failed with `:not_settled` or `:too_many_matches`. Many weak fields and few matches can keep the weights from settling.
+- **That fewer than two useful fields make no match,** and that `close` gets no bonus.
 - **The text** of `weight_table` and `explain`, and the example above.
 
 The ranges of the options and of `sample_size`, and indexes and sums that aren't proved safe, are checked at run time.

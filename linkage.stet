@@ -188,7 +188,7 @@ pub fn Linker.link(self, options: Options = Options {}) -> Linkage fails Problem
     }
   }
 
-  // It only refuses for the reasons that it gives, and never returns more matches than are allowed.
+  // It never returns more matches than are allowed. That a refusal's count is true is only tested.
   spec allowed = options.max_matches else (@left.size + @right.size)
   claim (fails :no_fields) == (@field_names().size == 0)
   claim if fails { fails :no_fields | :not_settled(_) | :too_many_matches(_) }
