@@ -27,14 +27,15 @@ test "five fields find nearly every match, and hardly a false one, with three ki
   expect linked.with_verdict(:review).size * 100 <= total * 10
 }
 
-// Without the postcode, none of these are matched. That's the first open question in NOTES.md.
-test "three weak fields find most matches if the key that picked the candidates is compared too" {
+test "three weak fields are refused alone, and find most matches with the candidates' key" {
   set_time_limit(120s)
   lists = generate(7, 20_000, 400)
   var linker = Linker.new(lists.left, lists.right, lists.pairs_sharing(person => person.postcode))
   linker.compare("given", a => a.given, b => b.given, by_spelling)
   linker.compare("surname", a => a.surname, b => b.surname, by_spelling)
   linker.compare("street", a => a.street, b => b.street, by_spelling)
+  expect linker.link() fails _
+
   linker.compare("postcode", a => a.postcode, b => b.postcode, by_spelling)
   linked = linker.link()
 
