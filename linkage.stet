@@ -36,7 +36,8 @@ pub data Options {
   review_from: Probability = 0.05,  // A pair that's less likely than this is a nonmatch.
   match_from: Probability = 0.95,
   max_rounds: Size = 10_000,
-  max_matches: Size? = none,  // By default, it's the number of records in both lists together.
+  max_matches: Size? = none,       // By default, it's the number of records in both lists together.
+  check_equal_pairs: Bool = true,  // Whether `link` may fail with :equal_pairs_rejected.
 } where review_from <= match_from
 
 pub type Problem =
@@ -45,6 +46,10 @@ pub type Problem =
   | no_fields
   | not_settled(Size)
   | too_many_matches(Size)
+  | equal_pairs_rejected(EqualPairs)
+
+// How many candidates are equal on every field, and how many of those would be nonmatches.
+pub data EqualPairs { count: Size, rejected: Size }
 
 pub Problem is Shown {
   fn text(self) -> Text {
@@ -55,6 +60,9 @@ pub Problem is Shown {
       :not_settled(rounds) => "the weights hadn't settled after max_rounds, which is {rounds}"
       :too_many_matches(count) => "{count} pairs would match, which is more than max_matches. "
         + "Two fields may say the same thing, as a postcode and a town do"
+      :equal_pairs_rejected(pairs) => "{pairs.rejected} of the {pairs.count} candidates that are "
+        + "equal on every field would be rejected. Compare whatever picked the candidates too, "
+        + "or turn off check_equal_pairs"
     }
   }
 }
@@ -191,11 +199,16 @@ pub fn Linker.link(self, options: Options = Options {}) -> Linkage fails Problem
   // It never returns more matches than are allowed. That a refusal's count is true is only tested.
   spec allowed = options.max_matches else (@left.size + @right.size)
   claim (fails :no_fields) == (@field_names().size == 0)
-  claim if fails { fails :no_fields | :not_settled(_) | :too_many_matches(_) }
+  claim if fails {
+    fails :no_fields | :not_settled(_) | :too_many_matches(_) | :equal_pairs_rejected(_)
+  }
+
   claim if fails :too_many_matches(count) { count > allowed }
   claim if succeeds {
     result.decisions.count(decision => decision.verdict == :match) <= allowed
   }
+
+  claim if succeeds and options.check_equal_pairs { not @calls_for_refusal(result.decisions) }
 
   if @columns.is_empty() { fail :no_fields }
   model = learn(@columns, @left.size, @right.size, options)
@@ -212,6 +225,29 @@ pub fn Linker.link(self, options: Options = Options {}) -> Linkage fails Problem
   }
 
   Linkage { model, decisions: decided }
+}
+
+// Whether a result meets all three conditions for :equal_pairs_rejected.
+pub spec fn Linker.calls_for_refusal(self, decided: [Decision]) -> Bool {
+  2 * @candidates.size <= @left.size * @right.size
+    and 10 * count_agreeing_on_nothing(decided) > @candidates.size
+    and 2 * count_equal_but_rejected(decided) > count_equal(decided)
+}
+
+spec fn count_agreeing_on_nothing(decided: [Decision]) -> Int {
+  decided.count(decision => every item in decision.evidence {
+    item.finding is :different | :missing
+  })
+}
+
+spec fn count_equal(decided: [Decision]) -> Int {
+  decided.count(decision => every item in decision.evidence { item.finding is :equal(_) })
+}
+
+spec fn count_equal_but_rejected(decided: [Decision]) -> Int {
+  decided.count(decision => {
+    decision.verdict == :nonmatch and every item in decision.evidence { item.finding is :equal(_) }
+  })
 }
 
 fn learn(columns: [Column], left_size: Size, right_size: Size, options: Options) -> Model

@@ -1,5 +1,6 @@
 // Checks when `link` refuses to reject the candidates that are equal on every field.
-import linkage { Linkage, Linker, Options, Pair }
+import linkage { EqualPairs, Grade, Linkage, Linker, Options, Pair }
+import random
 
 // Links the numbers below `size` with themselves. Each field is the remainder by one divisor.
 fn linked(
@@ -23,4 +24,59 @@ const sharing_half: List<Pair> =
 
 test "a list isn't rejected against its own copy because the candidates' key wasn't compared" {
   expect linked(2002, [7, 11, 13], sharing_half) fails _
+}
+
+// It gives all four grades.
+fn within_one(a: Int, b: Int) -> Grade {
+  if a < 0 or b < 0 { return :missing }
+  if a == b { :equal } else if (a - b).abs() == 1 { :close } else { :different }
+}
+
+// With so few values, records often agree.
+fn drawn_records(edit rng: random.Rng) -> List<List<Int?>> {
+  values: List<Int?> = [none, -1, 0, 0, 0, 1, 2, 2, 2]
+  size = 1 + rng.below(12)
+  List.filled_by(size, _ => List.filled_by(3, _ => values[rng.below(values.size)]))
+}
+
+test "a result is refused just when it meets the three conditions, and is otherwise unchanged" (
+  seed: u32,
+) {
+  var rng = random.new(seed)
+  left = drawn_records(edit rng)
+  right = drawn_records(edit rng)
+  field_count = 1 + rng.below(3)
+  draws = rng.below(left.size * right.size)
+  given =
+    List.filled_by(draws, _ => Pair { left: rng.below(left.size), right: rng.below(right.size) })
+
+  var linker = Linker.new(left, right, given)
+  for field in 0..field_count {
+    linker.compare("field {field}", a => a[field], b => b[field], within_one)
+  }
+
+  options = Options { review_from: each(0.05, 0.2, 0.9), max_matches: draws }
+  unchecked = linker.link(Options { ..options, check_equal_pairs: false })
+
+  var unlike = 0, equal = EqualPairs { count: 0, rejected: 0 }
+  for decision in unchecked.decisions {
+    grades = List.filled_by(field_count, field => {
+      within_one(left[decision.pair.left][field] else -1, right[decision.pair.right][field] else -1)
+    })
+
+    if not grades.has(:equal) and not grades.has(:close) { unlike += 1 }
+    if grades == List.filled(field_count, Grade.equal) {
+      equal.count += 1
+      if decision.verdict == :nonmatch { equal.rejected += 1 }
+    }
+  }
+
+  distinct = Set.of(given).size
+  if distinct <= left.size * right.size / 2
+      and unlike > distinct / 10
+      and equal.rejected > equal.count / 2 {
+    expect linker.link(options) fails :equal_pairs_rejected(counts) and counts == equal
+  } else {
+    expect linker.link(options) == unchecked
+  }
 }
