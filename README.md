@@ -64,7 +64,7 @@ demo/main.stet is a fuller start, with two CSV files of different shapes and a c
 |-|-|
 | `Linker.new(left, right, candidates)` | Takes two lists, whose types may differ. A repeated pair is kept once. It fails if a pair is outside the lists. |
 | `compare(name, of_left, of_right, grade)` | Adds a field. The first two functions return a record's value, or none if it's missing. `grade` returns `:equal`, `:close`, `:different` or `:missing`. A value has to be usable as a Map's key, so use a Decimal and not a float. |
-| `link(options)` | Learns the weights and decides every pair. It fails if there are no fields, if the weights don't settle, or if there are too many matches. |
+| `link(options)` | Learns the weights and decides every pair. It fails if there are no fields, if the weights don't settle, if there are too many matches, or if it seems that [the candidates' key wasn't compared](#if-the-key-isnt-compared). |
 | `linked.decisions` | Each candidate's `pair`, `verdict`, `score` and `evidence`, which has a `finding` and a `weight` for each field. |
 | `linked.model` | The `fields`, each with its `weights` and its rates `among_matches` and `by_chance`. It also has the `thresholds`, the `prior` and `probability(score)`. |
 | `linked.with_verdict(verdict)` | The decisions with one verdict, best first. |
@@ -76,6 +76,7 @@ demo/main.stet is a fuller start, with two CSV files of different shapes and a c
 | `review_from` | 0.05 | The probability from which it goes to review, which can't be above `match_from` |
 | `max_rounds` | 10,000 | How many times the rates may be estimated |
 | `max_matches` | The number of records in both lists | Raise it if both lists are full of duplicates |
+| `check_equal_pairs` | true | Whether `link` may fail with `:equal_pairs_rejected` |
 
 ## How it scores
 
@@ -87,11 +88,23 @@ Two lists of 500,000 records, with 4.2 million candidates and five cheap compari
 
 ## Choosing fields
 
-- **Compare whatever you picked the candidates by.** If they're the pairs that share a postcode, make the postcode a field. Being a candidate isn't evidence by itself, and without that field `link` can reject every true match, and give no warning.
+- **Compare whatever you picked the candidates by.** If they're the pairs that share a postcode, make the postcode a field. Being a candidate isn't evidence by itself, so without that field every true match may score too low.
 - **Use fields that are independent.** A town and its postcode say the same thing, and would count twice. Make them one field, which is `:close` if only the towns agree. When such fields lead to more matches than records, `link` fails with `:too_many_matches`. Milder cases aren't detected, and can give false matches.
 - **Use at least three.** With two, the data can't determine the weights, and matches may be missed. With one, nothing is a match, and the likelier pairs go to review. A field that gives every pair the same grade, or is always missing, doesn't count.
 - **Tidy a value as you return it,** since rarity goes by `==`. Return none for a blank or an "unknown", or two of them will agree. Grading it `:missing` also adds 0, but those pairs use up the sample, so a field that few records have gets far too little weight.
 - **Grade a tolerance as `close`,** and keep `equal` for the same value. If prices within 10% are `equal`, an odd price gets a bonus that it hasn't earned.
+
+## If the key isn't compared
+
+`link` can't know how you picked the candidates, but it fails with `:equal_pairs_rejected` when all three of these hold:
+
+- The candidates, each counted once, are at most half of all the pairs of the two lists.
+- More than a tenth of the candidates have no field that's `equal` or `close`.
+- Some candidates are `equal` on every field, and more than half of those would be nonmatches under your options.
+
+The problem holds an `EqualPairs`, with the `count` of candidates that are equal on every field, and how many of them would be `rejected`. Any other failure comes first. The cure is to compare whatever picked the candidates. To get the result anyway, set `check_equal_pairs: false`.
+
+**Leaving out the key can still lose matches with no warning.** For instance, there's no refusal if nine candidates in ten agree on a country, or if every candidate is missing some field.
 
 ## What's proved
 
@@ -105,13 +118,18 @@ Whenever `link` returns a result (proved.stet):
 - A pair's evidence adds up to its score exactly.
 - Two records are only a match if your comparisons call them `equal` or `close` on at least one field.
 
+Of `check_equal_pairs` (proved.stet):
+
+- With it on, `link` fails with `:equal_pairs_rejected` just when the result that you'd get with it off meets the three conditions, and the two counts are that result's.
+- Any other result or failure is exactly the same with it on or off. With it off, you never get that refusal.
+
 Of the calls themselves (linkage.stet):
 
 - `Linker.new` fails just when a pair is outside the lists. `compare` fails just when its name has been used, and then changes nothing.
 - `link` fails with `:no_fields` just when there are none, and never returns more matches than `max_matches` allows.
 - `with_verdict` lists all the decisions with that verdict and no others, with the highest score first.
 
-**Where the proofs stop.** Stet proves generic code for the types that it's given. The first list is proved for records whose fields are whole numbers, with any sample size, any options, and any comparison that has no effects and always gives the same grade for the same values. The proofs say nothing about a call that panics.
+**Where the proofs stop.** Stet proves generic code for the types that it's given. The first two lists are proved for records whose fields are whole numbers, with any sample size, any options, and any comparison that has no effects and always gives the same grade for the same values. The proofs say nothing about a call that panics.
 
 ## What's only tested
 

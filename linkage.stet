@@ -224,7 +224,36 @@ pub fn Linker.link(self, options: Options = Options {}) -> Linkage fails Problem
     fail :too_many_matches(matches)
   }
 
+  if options.check_equal_pairs { @check_equal_pairs(decided) }
+
   Linkage { model, decisions: decided }
+}
+
+// Being a candidate isn't evidence, so a key that picked the candidates only counts if it's
+// compared. The sign that it wasn't is that the candidates are a selection, and yet many agree on
+// nothing. That's refused if the fields that were compared are too weak to save even the pairs that
+// are equal on them all.
+fn Linker.check_equal_pairs(self, decided: [Decision]) fails Problem {
+  claim fails == @calls_for_refusal(decided)
+  claim if fails {
+    fails :equal_pairs_rejected(pairs) and pairs.are_those_of(decided)
+  }
+
+  if 2 * @candidates.size > i128(@left.size) * @right.size { return }
+  if 10 * decided.count(agrees_on_nothing) <= @candidates.size { return }
+
+  count = decided.count(is_equal_on_every_field)
+  rejected =
+    decided.count(decision => decision.verdict == :nonmatch and is_equal_on_every_field(decision))
+  if 2 * rejected > count { fail :equal_pairs_rejected(EqualPairs { count, rejected }) }
+}
+
+fn agrees_on_nothing(decision: Decision) -> Bool {
+  not decision.evidence.any(item => item.finding is :equal(_) | :close(_))
+}
+
+fn is_equal_on_every_field(decision: Decision) -> Bool {
+  decision.evidence.all(item => item.finding is :equal(_))
 }
 
 // Whether a result meets all three conditions for :equal_pairs_rejected.
@@ -232,6 +261,11 @@ pub spec fn Linker.calls_for_refusal(self, decided: [Decision]) -> Bool {
   2 * @candidates.size <= @left.size * @right.size
     and 10 * count_agreeing_on_nothing(decided) > @candidates.size
     and 2 * count_equal_but_rejected(decided) > count_equal(decided)
+}
+
+// Whether these are a result's true counts.
+pub spec fn EqualPairs.are_those_of(self, decided: [Decision]) -> Bool {
+  @count == count_equal(decided) and @rejected == count_equal_but_rejected(decided)
 }
 
 spec fn count_agreeing_on_nothing(decided: [Decision]) -> Int {

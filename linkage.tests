@@ -321,6 +321,9 @@ test "each problem says what went wrong" {
   expect "{Problem.too_many_matches(52)}".starts_with(
     "52 pairs would match, which is more than max_matches."
   )
+  expect "{Problem.equal_pairs_rejected(EqualPairs { count: 161, rejected: 159 })}"
+    == "159 of the 161 candidates that are equal on every field would be rejected. "
+      + "Compare whatever picked the candidates too, or turn off check_equal_pairs"
 }
 
 // With so few values, generated records often agree.
@@ -346,8 +349,9 @@ test "the rules hold for any lists and candidates" (
     )
   }
 
-  // These lists are full of duplicates, so any number of pairs may match.
-  decided = linker.link(Options { max_matches: candidates.size }).decisions
+  // These lists are full of duplicates, so any number of pairs may match, or be rejected.
+  options = Options { max_matches: candidates.size, check_equal_pairs: false }
+  decided = linker.link(options).decisions
 
   expect decided.map(decision => decision.pair) == candidates
   expect decided

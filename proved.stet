@@ -143,6 +143,23 @@ pub fn link_lists(
   linked
 }
 
+// Turning check_equal_pairs on refuses just the results that meet its conditions, with their true
+// counts. Any other result stays the same, and so does any failure.
+pub proof fn the_check_only_refuses(linker: Linker<Record, Record>, options: Options) {
+  spec on = Options { ..options, check_equal_pairs: true }
+  spec off = Options { ..options, check_equal_pairs: false }
+
+  claim not (linker.link(off) fails :equal_pairs_rejected(_))
+  claim if linker.link(off) fails problem { linker.link(on) fails problem }
+  claim if linker.link(off) returns unchecked {
+    if linker.calls_for_refusal(unchecked.decisions) {
+      linker.link(on) fails :equal_pairs_rejected(pairs) and pairs.are_those_of(unchecked.decisions)
+    } else {
+      linker.link(on) returns checked and identical(checked, unchecked)
+    }
+  }
+}
+
 // What the caller's comparison says of a pair, or `missing` if either record lacks the field.
 spec fn true_grade(
   left: [Record],

@@ -28,7 +28,7 @@ fn Case.link(self) -> Linkage {
     linker.compare("field {field}", a => a[field], b => b[field], (a, b) => lopsided(a, b))
   }
 
-  linker.link(Options { max_matches: @candidates.size })
+  linker.link(Options { max_matches: @candidates.size, check_equal_pairs: false })
 }
 
 fn Case.grade(self, pair: Pair, field: Int) -> Grade {

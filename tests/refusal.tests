@@ -1,5 +1,5 @@
 // Checks when `link` refuses to reject the candidates that are equal on every field.
-import linkage { EqualPairs, Grade, Linkage, Linker, Options, Pair }
+import linkage { EqualPairs, Grade, Linkage, Linker, Options, Pair, Verdict }
 import random
 
 // Links the numbers below `size` with themselves. Each field is the remainder by one divisor.
@@ -23,7 +23,62 @@ const sharing_half: List<Pair> =
   List.filled_by(4004, i => Pair { left: i / 2, right: i / 4 * 2 + i % 2 })
 
 test "a list isn't rejected against its own copy because the candidates' key wasn't compared" {
-  expect linked(2002, [7, 11, 13], sharing_half) fails _
+  expect linked(2002, [7, 11, 13], sharing_half) fails :equal_pairs_rejected(EqualPairs {
+    count: 2002,
+    rejected: 2002,
+  })
+
+  unchecked = linked(2002, [7, 11, 13], sharing_half, Options { check_equal_pairs: false })
+  expect unchecked.with_verdict(:nonmatch).size == 4004
+}
+
+test "with the candidates' key compared too, the list matches its own copy" {
+  numbers = List.filled_by(2002, i => i)
+  var linker = Linker.new(numbers, numbers, sharing_half)
+  for divisor in [7, 11, 13] {
+    linker.compare("{divisor}", a => some(a % divisor), b => some(b % divisor), linkage.exactly)
+  }
+
+  linker.compare("key", a => some(a / 2), b => some(b / 2), linkage.exactly)
+  expect linker.link().decisions.map(decision => decision.verdict)
+    == sharing_half.map(pair => if pair.left == pair.right { Verdict.match } else { :nonmatch })
+}
+
+// The pairs (i, i + gap), for each i below `count`.
+fn apart_by(gap: Int, count: Size) -> List<Pair> {
+  List.filled_by(count, i => Pair { left: i, right: i + gap })
+}
+
+test "a refusal takes more than a tenth of the candidates to agree on nothing, each counted once" {
+  tenth = apart_by(0, 900) + apart_by(1, 100)
+  allowed = linked(2002, [7, 11, 13], tenth)
+  expect allowed.with_verdict(:nonmatch).size == 1000
+  expect linked(2002, [7, 11, 13], tenth + [Pair { left: 0, right: 1 }]) == allowed
+
+  more = tenth + [Pair { left: 100, right: 101 }]
+  expect linked(2002, [7, 11, 13], more) fails :equal_pairs_rejected(EqualPairs {
+    count: 900,
+    rejected: 900,
+  })
+}
+
+test "there's no refusal if no candidate is equal on every field" {
+  expect linked(2002, [7, 11, 13], apart_by(1, 2001)).with_verdict(:nonmatch).size == 2001
+}
+
+test "there's no refusal if more than half of all the pairs are candidates" {
+  half = List.filled_by(45_000, i => Pair { left: i / 300, right: i % 300 })
+  expect linked(300, [2, 3, 5], half) fails :equal_pairs_rejected(EqualPairs {
+    count: 1500,
+    rejected: 1500,
+  })
+
+  more = half + [Pair { left: 150, right: 0 }]
+  expect linked(300, [2, 3, 5], more).with_verdict(:nonmatch).size == 45_001
+}
+
+test "weights that haven't settled are reported in place of the refusal" {
+  expect linked(2002, [7, 11, 13], sharing_half, Options { max_rounds: 1 }) fails :not_settled(1)
 }
 
 // It gives all four grades.

@@ -1,4 +1,4 @@
-import linkage { Decision }
+import linkage { Decision, EqualPairs }
 
 // These candidates are picked as they usually are, by sharing one key or another.
 fn Lists.candidates(self) -> List<Pair> {
@@ -34,7 +34,7 @@ test "three weak fields are refused alone, and find most matches with the candid
   linker.compare("given", a => a.given, b => b.given, by_spelling)
   linker.compare("surname", a => a.surname, b => b.surname, by_spelling)
   linker.compare("street", a => a.street, b => b.street, by_spelling)
-  expect linker.link() fails _
+  expect linker.link() fails :equal_pairs_rejected(EqualPairs { count: 161, rejected: 159 })
 
   linker.compare("postcode", a => a.postcode, b => b.postcode, by_spelling)
   linked = linker.link()
@@ -42,6 +42,8 @@ test "three weak fields are refused alone, and find most matches with the candid
   matches = linked.with_verdict(:match)
   expect lists.true_matches(matches) * 100 >= matches.size * 99
   expect lists.true_matches(matches) * 100 >= lists.true_matches(linked.decisions) * 85
+  expect linked.decisions.size == 160_049
+  expect matches.size == 281 and lists.true_matches(matches) == 280
 }
 
 test "lists with nobody in common have no matches" {
