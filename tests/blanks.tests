@@ -1,5 +1,5 @@
 // Checks that a field is worth the same whether its blanks are none or are graded `missing`.
-import linkage { Grade, Linkage, Linker, Pair }
+import linkage { Grade, Linkage, Linker, Options, Pair }
 
 // Every negative number is a blank.
 fn by_code(a: Int, b: Int) -> Grade {
@@ -40,4 +40,46 @@ test "a code that one record in a thousand has is worth as much with placeholder
   expect matches.size == 20_000 and matches.all(each => each.pair.left == each.pair.right)
   expect linked.with_verdict(:review).size == 40
   expect linked.with_verdict(:nonmatch).size == 19_960
+}
+
+// Three of these values are blanks.
+type Few = Int where -3 <= it <= 4
+type Record = [Few?; 3]
+type Records = List<Record> where it.size <= 10
+type SampleSize = Size where 1 <= it <= 100
+
+fn linked(
+  left: [Record],
+  right: [Record],
+  candidates: [Pair],
+  sample_size: Size,
+  value: pure fn(Few?) -> Int?,
+) -> Linkage {
+  var linker = Linker.new(left, right, candidates)
+  for i in 0..3 {
+    linker.compare("field {i}", a => value(a[i]), b => value(b[i]), by_code, sample_size)
+  }
+
+  linker.link(Options { max_matches: candidates.size, check_equal_pairs: false })
+}
+
+test "the result is the same whichever blanks are returned as none, with any size of sample" (
+  left: Records,
+  right: Records,
+  picks: List<(u8, u8)>,
+  sample_size: SampleSize,
+) {
+  var candidates = List<Pair>()
+  if not left.is_empty() and not right.is_empty() {
+    candidates =
+      picks.map(((a, b)) => Pair { left: Int(a) % left.size, right: Int(b) % right.size })
+  }
+
+  lowest_kept = each(-1, 0)
+  as_they_are = linked(left, right, candidates, sample_size, held => held)
+  as_none = linked(left, right, candidates, sample_size, held => {
+    if held is some(value) and value >= lowest_kept { value } else { none }
+  })
+
+  expect as_they_are == as_none
 }
