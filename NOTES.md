@@ -19,6 +19,7 @@
 6. Two records that agree on nothing are never called a match.
 7. With `check_equal_pairs` on, I never get a result that meets its three conditions, and I'm never refused for that reason unless the result would have met them.
 8. That refusal never changes a weight, a score or a verdict in a result that I do get.
+9. A field is worth the same whether its blanks are none or are graded `missing`.
 
 ## Other rules
 - Weights, scores and thresholds are rounded to a hundredth of a bit. A score that's exactly on a threshold gets the better verdict.

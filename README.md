@@ -91,8 +91,21 @@ Two lists of 500,000 records, with 4.2 million candidates and five cheap compari
 - **Compare whatever you picked the candidates by.** If they're the pairs that share a postcode, make the postcode a field. Being a candidate isn't evidence by itself, so without that field every true match may score too low.
 - **Use fields that are independent.** A town and its postcode say the same thing, and would count twice. Make them one field, which is `:close` if only the towns agree. When such fields lead to more matches than records, `link` fails with `:too_many_matches`. Milder cases aren't detected, and can give false matches.
 - **Use at least three.** With two, the data can't determine the weights, and matches may be missed. With one, nothing is a match, and the likelier pairs go to review. A field that gives every pair the same grade, or is always missing, doesn't count.
-- **Tidy a value as you return it,** since rarity goes by `==`. Return none for a blank or an "unknown", or two of them will agree. Grading it `:missing` also adds 0, but those pairs use up the sample, so a field that few records have gets far too little weight.
+- **Tidy a value as you return it,** since rarity goes by `==`.
+- **Return none for a blank or an "unknown", or [grade it `:missing`](#blanks).** Otherwise two of them will agree.
 - **Grade a tolerance as `close`,** and keep `equal` for the same value. If prices within 10% are `equal`, an odd price gets a bonus that it hasn't earned.
+
+## Blanks
+
+A blank is a value that your comparison grades `missing` against every value, itself included, on either side. There may be several. You get the same weights whether you return them as they are or as none, because both are left out of the sample.
+
+To find them, `compare` grades each distinct value against itself. One that's `missing` is taken for a blank if it's also `missing` against the other list's first value that isn't `missing` against itself. This only decides what's sampled, and a candidate is always graded by its own two values.
+
+There are limits if your comparison says `missing` in some other way:
+
+- Pairs that are `missing` though neither value is a blank, such as codes from different schemes, still use up the sample. If most pairs are like that, the field can get far too little weight, so raise `sample_size`.
+- A value that passes both of those tests is left out of the sample, even if it gets another grade against some other value.
+- If all of one list's values are `missing` against themselves, the other list's blanks aren't found, so return none for them.
 
 ## If the key isn't compared
 
@@ -135,6 +148,7 @@ Of the calls themselves (linkage.stet):
 
 - **How good the weights are.** The proofs would hold if every weight were 0. The tests recover known rates from generated data, and check the rates, weights and verdicts for small generated lists against a slow, plain model (tests/plain_model.tests). They also check, on generated catalogs, that no field makes chance pairs look like matches on average (tests/evidence.tests). On made-up lists of 1,000 and of 500,000 people, at least 99% of the matches have to be true, and 95% of the true pairs among the candidates have to be matched. It hasn't been tried on real labeled data.
 - **The sample of other pairs:** that it's as large as `sample_size` allows, reaches all of both lists evenly, leaves out the candidates, and is the same each time.
+- **That blanks give the same result as none,** on generated lists and sample sizes (tests/blanks.tests).
 - **That the thresholds stand for the probabilities in `Options`.**
 - **That `link` returns a result at all.** The proofs would hold if it always failed with `:not_settled` or `:too_many_matches`. Many weak fields and few matches can keep the weights from settling.
 - **That fewer than two useful fields make no match,** and that `close` gets no bonus.

@@ -122,7 +122,7 @@ pub fn Linker.new(left: [Left], right: [Right], candidates: [Pair]) -> Linker<Le
 // and spacing as you return it, and not in `grade`.
 //
 // To learn what happens by chance, `grade` is also called on up to `sample_size` pairs that aren't
-// candidates.
+// candidates. To keep blanks out of those, it's first called on each distinct value and itself.
 pub fn Linker.compare<Left, Right, Value: Key + Copy + Owned>(
   edit self,
   name: Str,

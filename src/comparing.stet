@@ -44,7 +44,8 @@ pub fn compare<Value: Key + Copy + Owned>(
   }
 
   findings = candidates.keys().map(pair => find(left[pair.left], right[pair.right], holders, grade))
-  Column { name, findings, others: sample_others(left, right, candidates, sample_size, grade) }
+  others = sample_others(left, right, holders.keys(), candidates, sample_size, grade)
+  Column { name, findings, others }
 }
 
 // Whether a finding is the grade of the pair's own two values, the left one first, along with the
@@ -125,16 +126,22 @@ fn holders_of_either<Value: Key + Copy + Owned>(
 }
 
 // Only records that have the field are drawn, so a sparse field gets as large a sample as any.
-fn sample_others<Value>(
+// `distinct` has each value of the two lists once.
+fn sample_others<Value: Key + Copy + Owned>(
   left: [Value?],
   right: [Value?],
+  distinct: [Value],
   candidates: Set<Pair>,
   sample_size: Size,
   grade: fn(Value, Value) -> Grade,
 ) -> Sample {
-  (lefts, rights) = (present(left), present(right))
+  suspects = Set.of(distinct.filter(value => grade(value, value) == :missing))
+  left_has = has_field(left, right, suspects, grade)
+  right_has = has_field(right, left, suspects, (b, a) => grade(a, b))
+
+  (lefts, rights) = (present(left_has), present(right_has))
   other_count = i128(lefts.size) * rights.size
-    - candidates.count(pair => left[pair.left] is not none and right[pair.right] is not none)
+    - candidates.count(pair => left_has[pair.left] and right_has[pair.right])
 
   var counts = grades.no_counts
   scale = visit_sample(lefts, rights, candidates, other_count, sample_size, pair => {
@@ -146,10 +153,29 @@ fn sample_others<Value>(
   Sample { counts, scale }
 }
 
-fn present<Value>(values: [Value?]) -> List<Int> {
+// Says of each record whether it has a value that isn't a blank. `suspects` are the values that are
+// missing against themselves. That alone doesn't make a blank: two initials may say nothing, though
+// an initial is close to a name. So each is also graded against one ordinary value of the other
+// list. Trying them all would take quadratic time where each record has its own placeholder.
+fn has_field<Value: Key + Copy + Owned>(
+  values: [Value?],
+  other_list: [Value?],
+  suspects: Set<Value>,
+  grade: fn(Value, Value) -> Grade,
+) -> List<Bool> {
+  ordinary = other_list.first_where(held => held is some(value) and not suspects.has(value))
+  values.map(held => {
+    value = held else return false
+    is_blank =
+      suspects.has(value) and ordinary is some(some(other)) and grade(value, other) == :missing
+    not is_blank
+  })
+}
+
+fn present(has_value: [Bool]) -> List<Int> {
   var positions = List<Int>()
-  for position, value in values {
-    if value is not none { positions.push(position) }
+  for position, is_present in has_value {
+    if is_present { positions.push(position) }
   }
 
   positions

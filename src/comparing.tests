@@ -57,6 +57,54 @@ test "in long lists, a sample estimates the counts, even of a field that few rec
   expect (others.counts.close * others.scale - 180_000.0).abs() < 8_000.0
 }
 
+// A negative number is a blank. 0 stands for an initial, which says nothing against another. On the
+// left it's close to any name, and on the right it differs.
+fn by_name(a: Int, b: Int) -> Grade {
+  if a < 0 or b < 0 or (a == 0 and b == 0) { return :missing }
+  if a == 0 { :close } else if a == b { :equal } else { :different }
+}
+
+test "a value that's only missing against itself stays in the sample, and a blank doesn't" {
+  names: List<Int?> = [-1, 0, 7]
+  expect compare("name", names, names, pairs([]), 4, by_name).others
+    == Sample { counts: Counts { equal: 1.0, close: 1.0, different: 1.0 }, scale: 1.0 }
+}
+
+test "a value that's only missing on one side stays in the sample on the other" {
+  values: List<Int?> = [0, 7]
+  is_missing_on_left = each(true, false)
+  column = compare("code", values, values, pairs([]), 2, (a, b) => {
+    if (if is_missing_on_left { a } else { b }) == 0 { :missing } else { within_one(a, b) }
+  })
+
+  expect column.others
+    == Sample { counts: Counts { equal: 1.0, close: 0.0, different: 1.0 }, scale: 1.0 }
+}
+
+test "a comparison that grades every value missing against itself still gets a sample" {
+  values: List<Int?> = [1, 2]
+  column = compare("code", values, values, pairs([]), 4, (a, b) => if a == b {
+    :missing
+  } else {
+    :different
+  })
+
+  expect column.others.counts.different == 2.0
+}
+
+test "where each record has its own placeholder, finding them takes at most two calls a record" {
+  values: List<Int?> = List.filled_by(2000, i => some(if i % 100 == 99 { i } else { -1 - i }))
+  var calls = 0
+  column = compare("name", values[..1000], values[1000..], pairs([]), 100, (a, b) => {
+    calls += 1
+    by_name(a, b)
+  })
+
+  expect column.others
+    == Sample { counts: Counts { equal: 0.0, close: 0.0, different: 100.0 }, scale: 1.0 }
+  expect calls <= 100 + 2 * values.size
+}
+
 test "a random sample reaches every record of both lists, and pairs them evenly" {
   (left_size, right_size) = each((200, 2000), (2000, 200))
 
