@@ -1,15 +1,21 @@
 # Notes
 
+## Open questions
+- When a group is declared, a name that's given twice is taken to be at fault from its first place. So given, street, given fails on "given", even if street is already in a group. Should it be at fault only where it's repeated?
+
 ## Rules that must always hold
 1. Every pair that I supply gets exactly one verdict: match, review or nonmatch.
 2. A higher score never gets a worse verdict.
-3. A missing field counts neither for nor against a pair.
-4. Agreeing on a rare value is worth at least as much as agreeing on a common one.
-5. The evidence that I'm shown adds up to the score, exactly.
+3. A missing field counts neither for nor against a pair. It never covers another, and is never covered.
+4. Agreeing on a rare value is worth at least as much, alone, as agreeing on a common one.
+5. The evidence that I'm shown adds up to the score, exactly, with groups or without.
 6. Two records that agree on nothing are never called a match.
 7. With `check_equal_pairs` on, I never get a result that meets its three conditions, and I'm never refused for that reason unless the result would have met them.
 8. That refusal never changes a weight, a score or a verdict in a result that I do get.
 9. A field is worth the same whether its blanks are none or are graded `missing`.
+10. A group never adds more to a score than its best field is worth alone, or 0 if that's larger.
+11. A field is only ever covered by one in its own group that's worth at least as much, and that counts in full.
+12. Of two pairs with the same grade on every field, one whose agreeing values are all at least as rare never scores lower.
 
 ## Other rules
 - A record may match several others.
@@ -18,8 +24,10 @@
 - Weights, scores and thresholds are rounded to a hundredth of a bit. A score that's exactly on a threshold gets the better verdict.
 - `different` never has a positive weight. If matches would differ on a field more often than chance pairs do, both are given the rate at which all pairs differ, so its weight is 0.
 - A match needs a score above 0, however good the prior odds are.
-- If fewer than two fields give more than one grade besides `missing`, no pair is a match, whatever `match_from` is. The number of matches is then taken to be half the shorter list, or half the candidates if they're fewer, and that decides who goes to review.
+- If fewer than two fields give more than one grade besides `missing`, no pair is a match, whatever `match_from` is. A group is one field here, which counts if any member does. The number of matches is then taken to be half the shorter list, or half the candidates if they're fewer, and that decides who goes to review.
 - A grade that a field's comparison never gave has rates of 0 and a weight of 0.
 - A few imaginary pairs are added to every count, so no weight is infinite, and short lists get cautious weights.
 - Where two unlike values are graded `equal` or `close`, the records that hold either one count toward how common they are.
 - With no candidates, `link` succeeds and returns no decisions.
+- While the weights are learned, a group's fields cover each other by grade alone, with no rarity or rounding. A covered field's grade still counts toward its own rates.
+- A covered field still agrees, for the three conditions of `check_equal_pairs`.
