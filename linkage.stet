@@ -1,8 +1,8 @@
 // Finds the records of two lists that describe the same thing, by the Fellegi-Sunter model. It
 // needs no identifiers and no labeled examples.
 //
-// Make a Linker with the lists and the candidate pairs, call `compare` for each field, and then
-// call `link`.
+// Make a Linker with the lists and the candidate pairs, call `compare` for each field and `group`
+// for any that go together, and then call `link`.
 
 pub module
 
@@ -10,6 +10,7 @@ import ./src/bits
 import ./src/comparing { Column }
 import ./src/decisions
 import ./src/grades
+import ./src/groups
 import ./src/learning
 import ./src/reports
 import ./src/verdicts
@@ -26,6 +27,7 @@ pub type Evidence = decisions.Evidence
 pub type Field = weights.Field
 pub type Finding = grades.Finding
 pub type Grade = grades.Grade
+pub type Group = groups.Group
 pub type Model = decisions.Model
 pub type Pair = comparing.Pair
 pub type Probability = verdicts.Probability
@@ -43,6 +45,9 @@ pub data Options {
 pub type Problem =
   | no_such_record(Pair)
   | repeated_field(Text)
+  | too_few_names
+  | no_such_field(Text)
+  | already_grouped(Text)
   | no_fields
   | not_settled(Size)
   | too_many_matches(Size)
@@ -56,6 +61,9 @@ pub Problem is Shown {
     match self {
       :no_such_record(pair) => "the candidate ({pair.left}, {pair.right}) is outside the lists"
       :repeated_field(name) => "the field {name} has already been compared"
+      :too_few_names => "a group needs the names of at least two fields"
+      :no_such_field(name) => "the field {name} hasn't been compared"
+      :already_grouped(name) => "the field {name} is given twice, or is already in a group"
       :no_fields => "no field has been compared"
       :not_settled(rounds) => "the weights hadn't settled after max_rounds, which is {rounds}"
       :too_many_matches(count) => "{count} pairs would match, which is more than max_matches. "
@@ -76,6 +84,7 @@ pub type Linker<Left, Right> {
   right: [Right],
   pub readonly candidates: Set<Pair>,
   columns: List<Column> = [],
+  pub readonly groups: List<Group> = [],
 }
   claim every column in @columns { column.findings.size == @candidates.size }
 
@@ -166,6 +175,27 @@ pub fn Linker.compare<Left, Right, Value: Key + Copy + Owned>(
   @columns.push(comparing.compare(name, left, right, @candidates, sample_size, grade))
 }
 
+// Declares that some fields go together, as a street and a postcode do. Of those that are worth
+// more than 0 to a pair, only the best then counts. They have to have been compared already.
+pub fn Linker.group(edit self, names: [Text]) fails Problem {
+  if names.size < 2 { fail :too_few_names }
+
+  compared = @columns.map(column => column.name)
+  if names.first_where(name => not compared.has(name)) is some(name) { fail :no_such_field(name) }
+
+  for name in names {
+    is_grouped = @groups.any(group => group.any(field => compared[field] == name))
+    if is_grouped or names.count(other => other == name) > 1 { fail :already_grouped(name) }
+  }
+
+  var group = Group()
+  for field, name in compared {
+    if names.has(name) { group.push(field) }
+  }
+
+  @groups.push(group)
+}
+
 // A comparison for a field whose values are either the same or not.
 pub fn exactly<Value: Equal>(a: Value, b: Value) -> Grade {
   claim (result == :equal) == (a == b), result is :equal | :different
@@ -211,7 +241,7 @@ pub fn Linker.link(self, options: Options = Options {}) -> Linkage fails Problem
   claim if succeeds and options.check_equal_pairs { not @calls_for_refusal(result.decisions) }
 
   if @columns.is_empty() { fail :no_fields }
-  model = learn(@columns, @left.size, @right.size, options)
+  model = learn(@columns, @groups, @left.size, @right.size, options)
   pairs = @candidates.keys()
   decided = List.filled_by(pairs.size, i => {
     decisions.decide(model, pairs[i], @columns.map(column => column.findings[i]))
@@ -284,8 +314,13 @@ spec fn count_equal_but_rejected(decided: [Decision]) -> Int {
   })
 }
 
-fn learn(columns: [Column], left_size: Size, right_size: Size, options: Options) -> Model
-    fails Problem {
+fn learn(
+  columns: [Column],
+  declared: [Group],
+  left_size: Size,
+  right_size: Size,
+  options: Options,
+) -> Model fails Problem {
   claim if fails { fails :not_settled(_) }
   claim if succeeds {
     result.fields.map(field => field.name) == columns.map(column => column.name)
@@ -306,7 +341,7 @@ fn learn(columns: [Column], left_size: Size, right_size: Size, options: Options)
     thresholds.match_from = max(thresholds.match_from, out_of_reach)
   }
 
-  Model { fields, prior, thresholds }
+  Model { fields, groups: declared, prior, thresholds }
 }
 
 // Returns the decisions that have one verdict, with the highest score first.

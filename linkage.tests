@@ -316,6 +316,10 @@ test "each problem says what went wrong" {
   expect "{Problem.no_such_record(Pair { left: 3, right: -1 })}"
     == "the candidate (3, -1) is outside the lists"
   expect "{Problem.repeated_field("year")}" == "the field year has already been compared"
+  expect "{Problem.too_few_names}" == "a group needs the names of at least two fields"
+  expect "{Problem.no_such_field("town")}" == "the field town hasn't been compared"
+  expect "{Problem.already_grouped("street")}"
+    == "the field street is given twice, or is already in a group"
   expect "{Problem.no_fields}" == "no field has been compared"
   expect "{Problem.not_settled(7)}" == "the weights hadn't settled after max_rounds, which is 7"
   expect "{Problem.too_many_matches(52)}".starts_with(

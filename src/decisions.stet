@@ -2,6 +2,7 @@
 import ./bits { Bits }
 import ./comparing { Pair }
 import ./grades { Finding }
+import ./groups { Group }
 import ./verdicts { Thresholds, Verdict }
 import ./weights { Field }
 
@@ -18,6 +19,7 @@ pub data Decision {
 // All that was learned from the two lists.
 pub data Model {
   fields: List<Field>,
+  groups: List<Group> = [],  // They're in the order that they were declared.
   prior: Bits,  // The odds that two records match, before any of their fields are compared.
   thresholds: Thresholds,
 }

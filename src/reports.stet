@@ -24,7 +24,13 @@ pub fn weight_table(model: Model) -> Text {
     }
   }
 
+  // These lines are a table of their own, so that they don't widen the first column.
+  together: List<List<Text>> = model.groups.map(group => {
+    ["together: " + group.map(field => model.fields[field].name).join(", ")]
+  })
+
   unicode.format_table(rows, [:left, :left, :right, :right, :right])
+    + unicode.format_table(together, [])
 }
 
 pub fn explain(model: Model, decision: Decision) -> Text {
