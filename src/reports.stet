@@ -36,7 +36,13 @@ pub fn weight_table(model: Model) -> Text {
 pub fn explain(model: Model, decision: Decision) -> Text {
   var rows = List<List<Text>>()
   for i, item in decision.evidence {
-    rows.push([model.fields[i].name, signed(item.weight), describe(item.finding)])
+    var description = describe(item.finding)
+    if model.covered_by(decision, i) is some(best) {
+      alone = signed(model.worth_alone(decision, i))
+      description += ", covered by {model.fields[best].name} ({alone} alone)"
+    }
+
+    rows.push([model.fields[i].name, signed(item.weight), description])
   }
 
   likelihood = percent(model.probability(decision.score))

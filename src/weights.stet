@@ -37,9 +37,10 @@ pub fn learn(column: Column, rates: Rates, probabilities: [F64]) -> Field {
   }
 }
 
-// Returns what a finding adds to a pair's score. An agreement gains one bit each time that the
-// number of other records with its value is halved. But `close` never rises above its usual weight,
-// since a value that few records hold, such as an odd price, can still be close to many.
+// Returns a finding's worth alone, which it adds to a pair's score unless it's covered. An
+// agreement gains one bit each time that the number of other records with its value is halved. But
+// `close` never rises above its usual weight, since a value that few records hold, such as an odd
+// price, can still be close to many.
 pub fn Field.weigh(self, finding: Finding) -> Bits {
   claim if finding is :missing { result == 0 }
   claim if finding is :different { result <= 0 }
