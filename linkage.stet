@@ -177,7 +177,7 @@ pub fn Linker.compare<Left, Right, Value: Key + Copy + Owned>(
 
 // Declares that some fields go together, as a street and a postcode do. Of those that are worth
 // more than 0 to a pair, only the best then counts. They have to have been compared already.
-pub fn Linker.group(edit self, names: [Text]) fails Problem {
+pub fn Linker.group(edit self, names: [Str]) fails Problem {
   if names.size < 2 { fail :too_few_names }
 
   compared = @columns.map(column => column.name)
@@ -326,7 +326,7 @@ fn learn(
     result.fields.map(field => field.name) == columns.map(column => column.name)
   }
 
-  estimate = learning.estimate(columns, left_size, right_size, options.max_rounds)
+  estimate = learning.estimate(columns, left_size, right_size, options.max_rounds, declared)
     else fail :not_settled(options.max_rounds)
   fields = List.filled_by(columns.size, i => {
     weights.learn(columns[i], estimate.rates[i], estimate.probabilities)
@@ -336,7 +336,7 @@ fn learn(
   var thresholds = verdicts.thresholds_at(options.review_from, options.match_from, prior)
 
   // A guess at the number of matches is enough for a review, but not for a match.
-  if not learning.can_count_matches(estimate.rates) {
+  if not learning.can_count_matches(estimate.rates, declared) {
     out_of_reach = fields.sum(field => weights.best_weight(field)) + 0.01
     thresholds.match_from = max(thresholds.match_from, out_of_reach)
   }

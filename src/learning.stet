@@ -7,6 +7,7 @@
 import ./bits
 import ./comparing { Column, Sample }
 import ./grades { ByGrade, Counts, Grade }
+import ./groups { Group }
 
 // The estimate has settled when a round moves the candidates' probabilities by no more than this
 // `distance` in all. That's far less than the data can tell apart. A limit on each probability's
@@ -40,6 +41,7 @@ pub fn estimate(
   left_size: Size,
   right_size: Size,
   max_rounds: Size,
+  declared: [Group] = [],
 ) -> Estimate? {
   require not columns.is_empty()
 
@@ -59,7 +61,7 @@ pub fn estimate(
     rates =
       List.filled_by(columns.size, field => count_rates(patterns, field, columns[field].others))
     prior_odds = (matches + imagined_share) / (pair_count - matches + 1.0 - imagined_share)
-    change = update_probabilities(edit patterns, rates, prior_odds)
+    change = update_probabilities(edit patterns, rates, declared, prior_odds)
 
     // The first round's rates are only a guess, however little it changes.
     if change <= tolerance and round > 1 {
@@ -67,7 +69,7 @@ pub fn estimate(
       return Estimate { rates, prior_odds, probabilities, rounds: round }
     }
 
-    if can_count_matches(rates) {
+    if can_count_matches(rates, declared) {
       matches = patterns.sum(pattern => pattern.pairs * pattern.probability)
     }
   }
@@ -77,10 +79,14 @@ pub fn estimate(
 
 // Matches only show themselves by agreeing on several fields at once, so it takes two fields that
 // tell pairs apart. With fewer, the first guess has to stand, since the imagined pairs alone would
-// wear it down to none.
-pub fn can_count_matches(rates: [Rates]) -> Bool {
-  rates.count(field => field.grades_given() >= 2) >= 2
+// wear it down to none. A group is one field, so the two can't be in the same one.
+pub fn can_count_matches(rates: [Rates], declared: [Group]) -> Bool {
+  telling = rates.count(field => field.tells_pairs_apart())
+  telling >= 2
+    and not declared.any(group => group.count(field => rates[field].tells_pairs_apart()) == telling)
 }
+
+fn Rates.tells_pairs_apart(self) -> Bool { @grades_given() >= 2 }
 
 fn Rates.grades_given(self) -> Int {
   [@by_chance.equal, @by_chance.close, @by_chance.different].count(rate => rate > 0.0)
@@ -101,13 +107,21 @@ fn find_patterns(columns: [Column]) -> (List<Pattern>, List<Int>) {
 }
 
 // This is the expectation step. It returns how far the probabilities moved in all.
-fn update_probabilities(edit patterns: [Pattern], rates: [Rates], prior_odds: F64) -> F64 {
+fn update_probabilities(
+  edit patterns: [Pattern],
+  rates: [Rates],
+  declared: [Group],
+  prior_odds: F64,
+) -> F64 {
   weights = rates.map(field => Grade.all.map(grade => field.likelihood_ratio(grade).log2()))
   var change = 0.0
   for edit pattern in patterns {
     // Logarithms are added, since the product of many fields' ratios could overflow.
     var log_odds = prior_odds.log2()
     for field, grade in pattern.grades { log_odds += weights[field][Int(grade)] }
+    for group in declared {
+      log_odds -= groups.covered_worth(group, field => weights[field][Int(pattern.grades[field])])
+    }
 
     probability = bits.probability(log_odds)
     change += pattern.pairs * distance(pattern.probability, probability)

@@ -44,6 +44,19 @@ test "with the candidates' key compared too, the list matches its own copy" {
     == sharing_half.map(pair => if pair.left == pair.right { Verdict.match } else { :nonmatch })
 }
 
+test "a covered field still agrees, so a group doesn't keep the refusal from firing" {
+  numbers = List.filled_by(2002, i => i)
+  var linker = Linker.new(numbers, numbers, sharing_half)
+  for divisor in [7, 11, 13] {
+    linker.compare("{divisor}", a => some(a % divisor), b => some(b % divisor), linkage.exactly)
+  }
+
+  linker.group(["7", "11"])
+  unchecked = linker.link(Options { check_equal_pairs: false })
+  expect unchecked.model.covered_by(unchecked.decisions[0], 0) == 1
+  expect linker.link() fails :equal_pairs_rejected(EqualPairs { count: 2002, rejected: 2002 })
+}
+
 // The pairs (i, i + gap), for each i below `count`.
 fn apart_by(gap: Int, count: Size) -> List<Pair> {
   List.filled_by(count, i => Pair { left: i, right: i + gap })
