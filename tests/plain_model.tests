@@ -5,7 +5,7 @@ import linkage { ByGrade, Grade, Linkage, Linker, Options, Pair }
 
 // With so few values, generated records often agree.
 type Few = Int where 0 <= it <= 5
-type Record = [Few?; 3]
+type Record = [Few?; 4]
 type Records = List<Record> where it.size <= 12
 
 // It gives all four grades, and tells the left value from the right one.
@@ -13,7 +13,16 @@ fn lopsided(a: Int, b: Int) -> Grade {
   if a == b { :equal } else if b == a + 1 { :close } else if a == 5 { :missing } else { :different }
 }
 
-data Case { left: List<Record>, right: List<Record>, candidates: List<Pair> }
+// The fields to compare, in sets. A set of two or more is declared a group.
+const layouts: List<List<List<Int>>> = [
+  [[0], [1], [2]],
+  [[0, 2], [1]],
+  [[0, 1, 2]],
+  [[0], [3, 1, 2]],
+  [[1, 3], [0, 2]],
+]
+
+data Case { left: List<Record>, right: List<Record>, candidates: List<Pair>, sets: List<List<Int>> }
 
 fn Case.pairs(self) -> List<Pair> {
   List.filled_by(@left.size * @right.size, i => Pair {
@@ -24,8 +33,13 @@ fn Case.pairs(self) -> List<Pair> {
 
 fn Case.link(self) -> Linkage {
   var linker = Linker.new(@left, @right, @candidates)
-  for field in 0..3 {
+  for field in 0..@sets.sum(set => set.size) {
     linker.compare("field {field}", a => a[field], b => b[field], (a, b) => lopsided(a, b))
+  }
+
+  for set in @sets {
+    names = set.map(field => "field {field}")
+    if names.size > 1 { linker.group(names) }
   }
 
   linker.link(Options { max_matches: @candidates.size, check_equal_pairs: false })
@@ -62,8 +76,24 @@ fn ratio(field: linkage.Field, grade: Grade) -> F64 {
 fn Case.probability(self, linked: Linkage, pair: Pair) -> F64 {
   if not @candidates.has(pair) { return 0.0 }
   var odds = F64(linked.model.prior).exp2()
-  for i, field in linked.model.fields { odds *= ratio(field, @grade(pair, i)) }
+  ratios = List.filled_by(linked.model.fields.size, i => {
+    ratio(linked.model.fields[i], @grade(pair, i))
+  })
+
+  worths = ratios.map(each => each.log2())
+  for field in 0..ratios.size {
+    if @covering(field, worths) is none { odds *= ratios[field] }
+  }
+
   odds / (1.0 + odds)
+}
+
+// Returns the field that counts instead of this one, given each one's worth alone.
+fn Case.covering(self, field: Int, worths: [F64]) -> Int? {
+  if worths[field] <= 0.0 { return none }
+  set = @sets.first_where(set => set.has(field)) else panic("every field is in a set")
+  first = set.sorted_by(member => (-worths[member], member))[0]
+  if first == field { none } else { first }
 }
 
 // Counts one field's grades, with each pair counting by `share`. Each grade that occurs gets its
@@ -92,11 +122,12 @@ fn is_near(learned: ByGrade<F64>, plain: [F64]) -> Bool {
   [0, 1, 2].all(i => (rate(learned, Grade.all[i]) - plain[i]).abs() <= 0.016 * plain[i])
 }
 
-// Whether two or more fields give some pairs one grade and some another, apart from `missing`.
+// Whether two or more fields give some pairs one grade and some another, apart from `missing`. A
+// group is one field, which does if any member does.
 fn Case.has_two_fields_that_vary(self) -> Bool {
-  varying = [0, 1, 2].count(field => {
+  varying = @sets.count(set => set.any(field => {
     Set.of(@pairs().map(pair => @grade(pair, field)).filter(grade => grade != :missing)).size > 1
-  })
+  }))
 
   varying >= 2
 }
@@ -121,7 +152,7 @@ fn Case.expect_settled(self, linked: Linkage) {
   expect 0.984 * matches <= predicted <= 1.016 * (matches + 1.0)
 }
 
-fn Case.weight(self, linked: Linkage, pair: Pair, field: Int) -> F64 {
+fn Case.worth_alone(self, linked: Linkage, pair: Pair, field: Int) -> F64 {
   grade = @grade(pair, field)
   plain = ratio(linked.model.fields[field], grade).log2()
   if grade is :different | :missing { return plain }
@@ -137,11 +168,19 @@ fn Case.expect_plain_decisions(self, linked: Linkage) {
   expect linked.decisions.map(decision => decision.pair) == @candidates
   can_match = @has_two_fields_that_vary()
   for decision in linked.decisions {
+    alone = List.filled_by(decision.evidence.size, i => F64(linked.model.worth_alone(decision, i)))
+
     // Three roundings go into a weight, and the prior's can move `usual` by as much as a fourth.
     for field, item in decision.evidence {
       expect item.finding.grade() == @grade(decision.pair, field)
-      expect (F64(item.weight) - @weight(linked, decision.pair, field)).abs() <= 0.020_001
+      expect (alone[field] - @worth_alone(linked, decision.pair, field)).abs() <= 0.020_001
+
+      covering = @covering(field, alone)
+      expect linked.model.covered_by(decision, field) == covering
+      expect F64(item.weight) == if covering is none { alone[field] } else { 0.0 }
     }
+
+    expect decision.score == decision.evidence.sum(item => item.weight)
 
     // The odds of 95% are 19 to 1, which is 4.25 bits.
     log_odds = linked.model.prior + decision.score
@@ -157,7 +196,8 @@ test "the rates, weights and verdicts are those of the plain model" (
   dropped: List<u8>,
 ) {
   // The right list begins with some of the left one's records, so that there are matches to find.
-  var case = Case { left, right: left.first_items(shared) + others, candidates: [] }
+  right = left.first_items(shared) + others
+  var case = Case { left, right, candidates: [], sets: each(layouts) }
   case.candidates = case.pairs()
   for pick in dropped {
     if not case.candidates.is_empty() {
