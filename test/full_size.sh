@@ -11,3 +11,11 @@ tmp/full_size | tr -d ',:' | awk '
       real["match"] >= 0.99 * pairs["match"] && real["match"] >= 0.95 * all_real &&
       real["nonmatch"] <= 0.02 * all_real && pairs["review"] <= 0.10 * all_real)
   }'
+
+# The same for people in households, with a group, which trials/people.tests tries at 20,000.
+tmp/full_size households | tr -d ',:' | awk '
+  { print; pairs[$1] = $2; real[$1] = $4; all_pairs += $2; all_real += $4 }
+  END {
+    exit !(NR == 3 && all_pairs > 4000000 &&
+      real["match"] >= 0.99 * pairs["match"] && real["match"] >= 0.85 * all_real)
+  }'

@@ -12,17 +12,40 @@ pub fn generate(seed: Int, size: Size, overlap: Size) -> Lists {
   require overlap <= size
 
   var rng = random.new(seed)
-  everyone = List.filled_by(2 * size - overlap, id => {
-    Person {
-      id,
-      given: 2 * skewed(edit rng, 1000),
-      surname: 2 * skewed(edit rng, 20_000),
-      born: 2 * rng.below(30_000),
-      street: 2 * skewed(edit rng, 50_000),
-      postcode: 2 * rng.below(size.ceil_div(10)),
-    }
+  everyone = List.filled_by(2 * size - overlap, id => drawn(edit rng, id, size))
+  dealt(edit rng, everyone, size, overlap)
+}
+
+// The fields that housemates share.
+pub const home_group: List<Text> = ["surname", "street", "postcode"]
+
+// The same, for people who live in households of three.
+pub fn generate_households(seed: Int, size: Size, overlap: Size) -> Lists {
+  require overlap <= size
+
+  var rng = random.new(seed)
+  apart = List.filled_by(2 * size - overlap, id => drawn(edit rng, id, size))
+  var everyone = apart.map(person => {
+    head = apart[person.id / 3 * 3]
+    Person { ..person, surname: head.surname, street: head.street, postcode: head.postcode }
   })
 
+  rng.shuffle(edit everyone)
+  dealt(edit rng, everyone, size, overlap)
+}
+
+fn drawn(edit rng: Rng, id: Int, list_size: Size) -> Person {
+  Person {
+    id,
+    given: 2 * skewed(edit rng, 1000),
+    surname: 2 * skewed(edit rng, 20_000),
+    born: 2 * rng.below(30_000),
+    street: 2 * skewed(edit rng, 50_000),
+    postcode: 2 * rng.below(list_size.ceil_div(10)),
+  }
+}
+
+fn dealt(edit rng: Rng, everyone: [Person], size: Size, overlap: Size) -> Lists {
   left = everyone[..size].map(person => as_recorded(edit rng, person))
   right = everyone[size - overlap..].map(person => as_recorded(edit rng, person))
   Lists { left, right }
@@ -73,13 +96,14 @@ pub fn Lists.pairs_sharing(self, key_of: fn(Person) -> Int?) -> List<Pair> {
 
 pub fn Lists.is_match(self, pair: Pair) -> Bool { @left[pair.left].id == @right[pair.right].id }
 
-pub fn Lists.link(self, candidates: [Pair]) -> linkage.Linkage {
+pub fn Lists.link(self, candidates: [Pair], group: [Str] = []) -> linkage.Linkage {
   var linker = Linker.new(@left, @right, candidates)
   linker.compare("given", a => a.given, b => b.given, by_spelling)
   linker.compare("surname", a => a.surname, b => b.surname, by_spelling)
   linker.compare("born", a => a.born, b => b.born, by_spelling)
   linker.compare("street", a => a.street, b => b.street, by_spelling)
   linker.compare("postcode", a => a.postcode, b => b.postcode, by_spelling)
+  if not group.is_empty() { linker.group(group) }
   linker.link()
 }
 

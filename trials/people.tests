@@ -63,6 +63,19 @@ test "neighbors aren't returned as matches when two fields say the same thing" {
 
 fn town(person: Person) -> Int? { person.postcode.map(postcode => postcode / 10) }
 
+test "housemates are most of the matches, until the fields that they share are a group" {
+  set_time_limit(120s)
+  lists = generate_households(1, 20_000, 10_000)
+  candidates = lists.pairs_sharing(person => person.postcode)
+  ungrouped = lists.link(candidates).with_verdict(:match)
+  expect lists.true_matches(ungrouped) * 2 < ungrouped.size
+
+  linked = lists.link(candidates, home_group)
+  matches = linked.with_verdict(:match)
+  expect lists.true_matches(matches) * 100 >= matches.size * 99
+  expect lists.true_matches(matches) * 100 >= lists.true_matches(linked.decisions) * 85
+}
+
 test "ten records on each side are enough to learn from" {
   lists = generate(each(0..5), 10, 5)
   matches = lists.link(lists.pairs_sharing(_ => 0)).with_verdict(:match)
