@@ -67,7 +67,8 @@ pub Problem is Shown {
       :no_fields => "no field has been compared"
       :not_settled(rounds) => "the weights hadn't settled after max_rounds, which is {rounds}"
       :too_many_matches(count) => "{count} pairs would match, which is more than max_matches. "
-        + "Two fields may say the same thing, as a postcode and a town do"
+        + "Two fields may say the same thing, as a postcode and a town do. "
+        + "If so, declare them a group"
       :equal_pairs_rejected(pairs) => "{pairs.rejected} of the {pairs.count} candidates that are "
         + "equal on every field would be rejected. Compare whatever picked the candidates too, "
         + "or turn off check_equal_pairs"
@@ -247,8 +248,9 @@ pub fn Linker.link(self, options: Options = Options {}) -> Linkage fails Problem
     decisions.decide(model, pairs[i], @columns.map(column => column.findings[i]))
   })
 
-  // The model takes the fields to be independent. Given both a postcode and a town, it can learn to
-  // find neighbors instead, and be sure of each one. The sign of that is more matches than records.
+  // The model takes fields to be independent unless they're a group. Given both a postcode and a
+  // town, it can learn to find neighbors instead, and be sure of each one. The sign of that is more
+  // matches than records.
   matches = decided.count(decision => decision.verdict == :match)
   if matches > (options.max_matches else (@left.size + @right.size)) {
     fail :too_many_matches(matches)

@@ -322,9 +322,9 @@ test "each problem says what went wrong" {
     == "the field street is given twice, or is already in a group"
   expect "{Problem.no_fields}" == "no field has been compared"
   expect "{Problem.not_settled(7)}" == "the weights hadn't settled after max_rounds, which is 7"
-  expect "{Problem.too_many_matches(52)}".starts_with(
-    "52 pairs would match, which is more than max_matches."
-  )
+  expect "{Problem.too_many_matches(52)}"
+    == "52 pairs would match, which is more than max_matches. Two fields may say the same thing, "
+      + "as a postcode and a town do. If so, declare them a group"
   expect "{Problem.equal_pairs_rejected(EqualPairs { count: 161, rejected: 159 })}"
     == "159 of the 161 candidates that are equal on every field would be rejected. "
       + "Compare whatever picked the candidates too, or turn off check_equal_pairs"

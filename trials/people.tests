@@ -59,6 +59,11 @@ test "neighbors aren't returned as matches when two fields say the same thing" {
   linker.compare("postcode", a => a.postcode, b => b.postcode, by_spelling)
   linker.compare("town", town, town, linkage.exactly)
   expect linker.link() fails :too_many_matches(_)
+
+  // The problem's message suggests this.
+  linker.group(["postcode", "town"])
+  matches = linker.link().with_verdict(:match)
+  expect not matches.is_empty() and lists.true_matches(matches) == matches.size
 }
 
 fn town(person: Person) -> Int? { person.postcode.map(postcode => postcode / 10) }
