@@ -88,6 +88,7 @@ pub type Linker<Left, Right> {
   pub readonly groups: List<Group> = [],
 }
   claim every column in @columns { column.findings.size == @candidates.size }
+  claim groups.are_valid(@groups, @columns.size)
 
 // Whether these are the two lists that it links.
 pub spec fn Linker.has_lists(self, left: [Left], right: [Right]) -> Bool {
@@ -115,7 +116,7 @@ pub fn Linker.new(left: [Left], right: [Right], candidates: [Pair]) -> Linker<Le
   }
 
   claim if succeeds {
-    result.has_lists(left, right) and result.field_names().size == 0
+    result.has_lists(left, right) and result.field_names().size == 0 and result.groups.size == 0
   }
 
   for pair in candidates {
@@ -162,8 +163,9 @@ pub fn Linker.compare<Left, Right, Value: Key + Copy + Owned>(
     }
   }
 
-  // The lists, the candidates and the earlier fields are left alone.
+  // The lists, the candidates, the groups and the earlier fields are left alone.
   claim @has_lists(old @left, old @right), identical(@candidates, old @candidates)
+  claim @groups == old @groups
   claim every earlier in 0..field {
     every i in 0..@candidates.size { @finding(earlier, i) == (old self).finding(earlier, i) }
   }
@@ -179,22 +181,86 @@ pub fn Linker.compare<Left, Right, Value: Key + Copy + Owned>(
 // Declares that some fields go together, as a street and a postcode do. Of those that are worth
 // more than 0 to a pair, only the best then counts. They have to have been compared already.
 pub fn Linker.group(edit self, names: [Str]) fails Problem {
+  spec before = old self
+
+  // The three problems come in this order, and the last two give the first name at fault.
+  spec are_compared = every name in names { before.field_names().has(name) }
+  claim (fails :too_few_names) == (names.size < 2)
+  claim (fails :no_such_field(_)) == (names.size >= 2 and not are_compared)
+  claim (fails :already_grouped(_))
+    == (names.size >= 2 and are_compared and any name in names { before.is_taken(name, names) })
+  claim if fails {
+    fails :too_few_names | :no_such_field(_) | :already_grouped(_)
+  }
+
+  claim if fails :no_such_field(name) {
+    is_first(name, names, each => not before.field_names().has(each))
+  }
+
+  claim if fails :already_grouped(name) {
+    is_first(name, names, each => before.is_taken(each, names))
+  }
+
+  claim if fails { identical(self, before) }
+
+  // It adds one group, of just those fields, and changes nothing else.
+  claim if succeeds {
+    @groups.size == before.groups.size + 1
+      and @groups[..before.groups.size] == before.groups
+      and every field, name in @field_names() {
+        @groups[before.groups.size].has(field) == names.has(name)
+      }
+  }
+
+  claim @has_lists(old @left, old @right), identical(@candidates, old @candidates)
+  claim identical(@columns, old @columns)
+
   if names.size < 2 { fail :too_few_names }
 
   compared = @columns.map(column => column.name)
   if names.first_where(name => not compared.has(name)) is some(name) { fail :no_such_field(name) }
 
-  for name in names {
+  for at, name in names {
+    invariant every i in 0..at { not before.is_taken(names[i], names) }
+
     is_grouped = @groups.any(group => group.any(field => compared[field] == name))
+    prove before.is_taken(name, names) == (is_grouped or names.count(other => other == name) > 1)
     if is_grouped or names.count(other => other == name) > 1 { fail :already_grouped(name) }
   }
 
   var group = Group()
   for field, name in compared {
+    invariant every i in 0..group.size {
+      every j in 0..i { group[j] < group[i] }
+    }
+
+    invariant every member in group { 0 <= member < field and names.has(compared[member]) }
+    invariant every done in 0..field {
+      if names.has(compared[done]) { group.has(done) }
+    }
+
     if names.has(name) { group.push(field) }
   }
 
+  // The first two names differ, so the group has at least their two fields.
+  prove names[0] != names[1]
+  prove group.has(compared.find(names[0]) else -1) and group.has(compared.find(names[1]) else -1)
+  prove group.size >= 2
+
   @groups.push(group)
+}
+
+// Whether a name is given twice among `names`, or is already in a group.
+pub spec fn Linker.is_taken(self, name: Str, names: [Str]) -> Bool {
+  names.count_of(name) > 1 or any field, compared in @field_names() {
+    compared == name and any group in @groups { group.has(field) }
+  }
+}
+
+spec fn is_first(name: Str, names: [Str], is_at_fault: fn(Str) -> Bool) -> Bool {
+  any i in 0..names.size {
+    names[i] == name and is_at_fault(names[i]) and every j in 0..i { not is_at_fault(names[j]) }
+  }
 }
 
 // A comparison for a field whose values are either the same or not.
@@ -212,6 +278,7 @@ pub fn Linker.link(self, options: Options = Options {}) -> Linkage fails Problem
 
   claim if succeeds {
     result.model.fields.map(field => field.name) == @field_names()
+      and result.model.groups == @groups
   }
 
   claim if succeeds {
@@ -243,10 +310,7 @@ pub fn Linker.link(self, options: Options = Options {}) -> Linkage fails Problem
 
   if @columns.is_empty() { fail :no_fields }
   model = learn(@columns, @groups, @left.size, @right.size, options)
-  pairs = @candidates.keys()
-  decided = List.filled_by(pairs.size, i => {
-    decisions.decide(model, pairs[i], @columns.map(column => column.findings[i]))
-  })
+  decided = @decide_all(model)
 
   // The model takes fields to be independent unless they're a group. Given both a postcode and a
   // town, it can learn to find neighbors instead, and be sure of each one. The sign of that is more
@@ -259,6 +323,21 @@ pub fn Linker.link(self, options: Options = Options {}) -> Linkage fails Problem
   if options.check_equal_pairs { @check_equal_pairs(decided) }
 
   Linkage { model, decisions: decided }
+}
+
+fn Linker.decide_all(self, model: Model) -> List<Decision> {
+  proved require groups.are_valid(model.groups, model.fields.size)
+
+  claim result.map(decision => decision.pair) == @candidates.keys()
+  claim every i, decision in result {
+    decisions.follows(model, decision)
+      and every field in 0..@columns.size { decision.evidence[field].finding == @finding(field, i) }
+  }
+
+  pairs = @candidates.keys()
+  List.filled_by(pairs.size, i => {
+    decisions.decide(model, pairs[i], @columns.map(column => column.findings[i]))
+  })
 }
 
 // Being a candidate isn't evidence, so a key that picked the candidates only counts if it's
@@ -324,6 +403,7 @@ fn learn(
   options: Options,
 ) -> Model fails Problem {
   claim if fails { fails :not_settled(_) }
+  claim if succeeds { result.groups == declared }
   claim if succeeds {
     result.fields.map(field => field.name) == columns.map(column => column.name)
   }

@@ -1,24 +1,28 @@
 // The rules of NOTES.md, stated of whatever `link` returns. This file is only here for its proofs.
-import ./linkage { Decision, Evidence, Field, Grade, Linkage, Linker, Model, Options, Pair }
+import ./linkage { Decision, Field, Finding, Grade, Linkage, Linker, Model, Options, Pair }
 import ./src/comparing { is_finding_for, records_holding }
 import ./src/decisions { follows }
+import ./src/groups { Group }
 import ./src/weights
 
 // Has a value for each field that isn't missing.
 pub type Record = Map<Text, Int>
 
 // Links two lists as a caller would. `grade` stands for any comparisons, one for each field's name.
+// `together` has the names for each group.
 pub fn link_lists(
   left: [Record],
   right: [Record],
   candidates: [Pair],
   names: [Text],
+  together: [List<Text>],
   grade: pure fn(Str, Int, Int) -> Grade,
   sample_size: Size,
   options: Options,
 ) -> Linkage {
   claim if succeeds { each_pair_has_one_verdict(candidates, result.decisions) }
   claim if succeeds { result.model.fields.map(field => field.name) == names }
+  claim if succeeds { are_as_declared(result.model.groups, names, together) }
   claim if succeeds {
     every decision in result.decisions {
       missing_counts_for_nothing(decision)
@@ -29,7 +33,9 @@ pub fn link_lists(
 
   claim if succeeds {
     every a in result.decisions {
-      every b in result.decisions { higher_is_no_worse(a, b) and rarer_is_worth_no_less(a, b) }
+      every b in result.decisions {
+        higher_is_no_worse(a, b) and rarer_is_worth_no_less(result.model, a, b)
+      }
     }
   }
 
@@ -58,7 +64,8 @@ pub fn link_lists(
     }
   }
 
-  // Of two pairs that agree in the same way, the one with the rarer values gets at least as much.
+  // Of two pairs that agree in the same way, the one with the rarer values is worth at least as
+  // much alone.
   claim if succeeds {
     every field, name in names {
       every a in result.decisions {
@@ -68,7 +75,7 @@ pub fn link_lists(
               and truth == true_grade(left, right, b.pair, name, grade)
               and true_holders(left, right, a.pair, name)
                 <= true_holders(left, right, b.pair, name) {
-            a.evidence[field].weight >= b.evidence[field].weight
+            result.model.worth_alone(a, field) >= result.model.worth_alone(b, field)
           }
         }
       }
@@ -90,7 +97,7 @@ pub fn link_lists(
   spec pairs = linker.candidates
   for done, name in names {
     invariant linker.has_lists(left, right), identical(linker.candidates, pairs)
-    invariant linker.field_names() == names[..done]
+    invariant linker.field_names() == names[..done], linker.groups.size == 0
     invariant every field in 0..done {
       every i, pair in pairs.keys() {
         is_finding_for(
@@ -110,6 +117,18 @@ pub fn link_lists(
       (a, b) => grade(name, a, b),
       sample_size,
     )
+  }
+
+  spec compared = linker
+  for done, group in together {
+    invariant linker.field_names() == names, identical(linker.candidates, pairs)
+    invariant every field in 0..names.size {
+      every i in 0..pairs.size { linker.finding(field, i) == compared.finding(field, i) }
+    }
+
+    invariant are_as_declared(linker.groups, names, together[..done])
+
+    linker.group(group)
   }
 
   linked = linker.link(options)
@@ -135,7 +154,9 @@ pub fn link_lists(
   }
 
   prove every a in linked.decisions {
-    every b in linked.decisions { higher_is_no_worse(a, b) and rarer_is_worth_no_less(a, b) }
+    every b in linked.decisions {
+      higher_is_no_worse(a, b) and rarer_is_worth_no_less(linked.model, a, b)
+    }
   } by {
     rules_of_two(linked.model, a, b)
   }
@@ -158,6 +179,69 @@ pub proof fn the_check_only_refuses(linker: Linker<Record, Record>, options: Opt
       linker.link(on) returns checked and identical(checked, unchecked)
     }
   }
+}
+
+// The rules of groups hold however the calls of `compare` and `group` were mixed.
+pub proof fn groups_keep_their_rules(linker: Linker<Record, Record>, options: Options) {
+  claim if linker.link(options) returns linked {
+    every decision in linked.decisions {
+      (every group in linker.groups { counts_once(linked.model, decision, group) })
+        and every field in 0..linked.model.fields.size {
+          if linked.model.covered_by(decision, field) returns best {
+            counts_or_is_covered(linked.model, decision, field, best)
+          }
+        }
+    }
+  }
+
+  if linker.link(options) returns linked {
+    prove every decision in linked.decisions {
+      every group in linker.groups { counts_once(linked.model, decision, group) }
+    } by {
+      rule_of_one_group(linked.model, decision, group)
+    }
+  }
+}
+
+spec fn are_as_declared(declared: [Group], names: [Text], together: [List<Text>]) -> Bool {
+  declared.size == together.size and every at, group in declared {
+    every field, name in names { group.has(field) == together[at].has(name) }
+  }
+}
+
+// At most one of a group's fields adds more than 0, and the group adds no more than 0, or than one
+// of its fields is worth alone.
+spec fn counts_once(model: Model, decision: Decision, group: Group) -> Bool {
+  require follows(model, decision), model.groups.has(group)
+
+  total = groups.sum_over(group, decision.evidence.map(item => item.weight))
+  (total <= 0 or any field in group { total <= model.worth_alone(decision, field) })
+    and every a in group {
+      every b in group {
+        a == b or decision.evidence[a].weight <= 0 or decision.evidence[b].weight <= 0
+      }
+    }
+}
+
+// A field adds its worth alone, unless it's covered by one of its group that's worth as much and
+// counts in full. Both of those agree, so neither is missing.
+spec fn counts_or_is_covered(
+  model: Model,
+  decision: Decision,
+  field: Int,
+  covered_by: Int?,
+) -> Bool {
+  require follows(model, decision), 0 <= field < model.fields.size
+
+  (item, alone) = (decision.evidence[field], model.worth_alone(decision, field))
+  best = covered_by else return item.weight == alone
+  best != field
+    and (any group in model.groups { group.has(field) and group.has(best) })
+    and item.weight == 0
+    and decision.evidence[best].weight == model.worth_alone(decision, best)
+    and decision.evidence[best].weight >= alone > 0
+    and item.finding is :equal(_) | :close(_)
+    and decision.evidence[best].finding is :equal(_) | :close(_)
 }
 
 // What the caller's comparison says of a pair, or `missing` if either record lacks the field.
@@ -199,15 +283,21 @@ spec fn missing_counts_for_nothing(decision: Decision) -> Bool {
   every item in decision.evidence { item.finding != :missing or item.weight == 0 }
 }
 
-spec fn rarer_is_worth_no_less(a: Decision, b: Decision) -> Bool {
-  a.evidence.size == b.evidence.size
-    and every i in 0..a.evidence.size { rarer_weighs_no_less(a.evidence[i], b.evidence[i]) }
+spec fn rarer_is_worth_no_less(model: Model, a: Decision, b: Decision) -> Bool {
+  a.evidence.size == model.fields.size
+    and b.evidence.size == model.fields.size
+    and every i in 0..a.evidence.size {
+      if is_as_rare(a.evidence[i].finding, b.evidence[i].finding) {
+        model.worth_alone(a, i) >= model.worth_alone(b, i)
+      }
+    }
 }
 
-spec fn rarer_weighs_no_less(a: Evidence, b: Evidence) -> Bool {
-  match (a.finding, b.finding) {
-    (:equal(few), :equal(many)) | (:close(few), :close(many)) if few <= many => a.weight >= b.weight
-    else => true
+// Whether two findings have the same grade, and the first one's values are at least as rare.
+spec fn is_as_rare(a: Finding, b: Finding) -> Bool {
+  match (a, b) {
+    (:equal(few), :equal(many)) | (:close(few), :close(many)) => few <= many
+    else => a == b
   }
 }
 
@@ -231,21 +321,32 @@ proof fn rules_of_two(model: Model, a: Decision, b: Decision) {
   require follows(model, a), follows(model, b)
 
   claim higher_is_no_worse(a, b)
-  claim rarer_is_worth_no_less(a, b)
+  claim rarer_is_worth_no_less(model, a, b)
 
-  prove every i in 0..a.evidence.size { rarer_weighs_no_less(a.evidence[i], b.evidence[i]) } by {
-    rule_of_one_field(model.fields[i], a.evidence[i], b.evidence[i])
+  prove every i, field in model.fields {
+    if is_as_rare(a.evidence[i].finding, b.evidence[i].finding) {
+      field.weigh(a.evidence[i].finding) >= field.weigh(b.evidence[i].finding)
+    }
+  } by {
+    rule_of_one_field(field, a.evidence[i].finding, b.evidence[i].finding)
   }
 }
 
-proof fn rule_of_one_field(field: Field, a: Evidence, b: Evidence) {
-  require a.weight == field.weigh(a.finding), b.weight == field.weigh(b.finding)
+proof fn rule_of_one_field(field: Field, a: Finding, b: Finding) {
+  claim if is_as_rare(a, b) { field.weigh(a) >= field.weigh(b) }
 
-  claim rarer_weighs_no_less(a, b)
-
-  if a.finding is :equal(few) | :close(few)
-      and b.finding is :equal(many) | :close(many)
-      and few <= many {
+  if a is :equal(few) | :close(few) and b is :equal(many) | :close(many) and few <= many {
     weights.rare_is_worth_no_less(field, few, many)
   }
+}
+
+proof fn rule_of_one_group(model: Model, decision: Decision, group: Group) {
+  require follows(model, decision), model.groups.has(group)
+
+  claim counts_once(model, decision, group)
+
+  worths = decisions.worths_alone(model, decision.evidence)
+  best = groups.best_of(group, worths)
+  groups.best_covers_the_rest(model.groups, worths, group, best)
+  groups.sum_is_at_most_one_term(group, best, decision.evidence.map(item => item.weight))
 }

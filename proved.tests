@@ -8,6 +8,7 @@ test "the function that the rules are proved of links a list with its own copy" 
     records,
     candidates,
     names,
+    each([], [["c", "a"]]),
     (_, a, b) => linkage.exactly(a, b),
     100,
     Options {},

@@ -4,10 +4,98 @@ import ./bits { Bits }
 // The positions of a group's fields, in the order that they were compared.
 pub type Group = List<Int>
 
+// Whether each group has two or more of these fields, in order, and no field is in two groups.
+pub spec fn are_valid(declared: [Group], field_count: Int) -> Bool {
+  every at, group in declared {
+    group.size >= 2 and is_in_order(group) and every field in group {
+      0 <= field < field_count and every earlier in 0..at { not declared[earlier].has(field) }
+    }
+  }
+}
+
+// Whether a field is above 0, and loses to another of its group. `worths` has each one's worth
+// alone.
+pub spec fn is_covered(declared: [Group], worths: [Bits], field: Int) -> Bool {
+  require are_valid(declared, worths.size), 0 <= field < worths.size
+
+  worths[field] > 0 and any group in declared {
+    group.has(field) and any other in group { beats(other, field, each => worths[each]) }
+  }
+}
+
+// Whether one field is worth more than another, or as much and was compared first.
+pub spec fn beats(a: Int, b: Int, worth: fn(Int) -> Bits) -> Bool {
+  worth(a) > worth(b) or (worth(a) == worth(b) and a < b)
+}
+
+pub spec fn is_best(best: Int, group: Group, worth: fn(Int) -> Bits) -> Bool {
+  group.has(best) and every field in group { field == best or beats(best, field, worth) }
+}
+
+pub spec fn is_in_order(group: Group) -> Bool {
+  every i in 0..group.size {
+    every j in 0..i { group[j] < group[i] }
+  }
+}
+
+// What each field adds to a pair's score.
+pub spec fn added(declared: [Group], worths: [Bits]) -> [Bits] {
+  require are_valid(declared, worths.size)
+
+  claim result.size == worths.size
+  claim every field, worth in worths {
+    result[field] == if is_covered(declared, worths, field) { 0 } else { worth }
+  }
+
+  range_list(0, worths.size)
+    .map(field => if is_covered(declared, worths, field) { 0 } else { worths[field] })
+}
+
 // Returns the field that's worth the most, which covers any others that are above 0. A tie goes to
 // the one that was compared first.
 pub fn best_field(group: Group, worth_alone: fn(Int) -> Bits) -> Int {
+  claim if is_in_order(group) { is_best(result, group, worth_alone) }
+
   group.max_by(field => worth_alone(field)) else panic("a group has fields")
+}
+
+pub proof fn best_covers_the_rest(declared: [Group], worths: [Bits], group: Group, best: Int) {
+  require are_valid(declared, worths.size), declared.has(group)
+  require is_best(best, group, field => worths[field])
+
+  claim every field in group {
+    is_covered(declared, worths, field) == (field != best and worths[field] > 0)
+  }
+}
+
+pub spec fn best_of(group: Group, worths: [Bits]) -> Int {
+  require group.size >= 1, is_in_order(group), every field in group { 0 <= field < worths.size }
+
+  claim is_best(result, group, field => worths[field])
+
+  last = group[group.size - 1]
+  if group.size == 1 { return last }
+  earlier = best_of(group[..group.size - 1], worths)
+  if worths[last] > worths[earlier] { last } else { earlier }
+}
+
+pub proof fn sum_is_at_most_one_term(group: Group, best: Int, weights: [Bits]) {
+  require is_in_order(group)
+  require every field in group {
+    0 <= field < weights.size and (field == best or weights[field] <= 0)
+  }
+
+  claim sum_over(group, weights) <= if group.has(best) { weights[best] } else { 0 }
+
+  if group.size > 0 {
+    sum_is_at_most_one_term(group[..group.size - 1], best, weights)
+  }
+}
+
+pub spec fn sum_over(group: Group, weights: [Bits]) -> Bits {
+  require every field in group { 0 <= field < weights.size }
+
+  group.sum(field => weights[field])
 }
 
 // The same rule for the weights that are still being learned, which aren't rounded. It returns what
