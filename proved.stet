@@ -194,11 +194,23 @@ pub proof fn groups_keep_their_rules(linker: Linker<Record, Record>, options: Op
     }
   }
 
+  claim if linker.link(options) returns linked {
+    every a in linked.decisions {
+      every b in linked.decisions { rarer_never_scores_lower(a, b) }
+    }
+  }
+
   if linker.link(options) returns linked {
     prove every decision in linked.decisions {
       every group in linker.groups { counts_once(linked.model, decision, group) }
     } by {
       rule_of_one_group(linked.model, decision, group)
+    }
+
+    prove every a in linked.decisions {
+      every b in linked.decisions { rarer_never_scores_lower(a, b) }
+    } by {
+      rule_of_two_scores(linked.model, a, b)
     }
   }
 }
@@ -293,6 +305,13 @@ spec fn rarer_is_worth_no_less(model: Model, a: Decision, b: Decision) -> Bool {
     }
 }
 
+spec fn rarer_never_scores_lower(a: Decision, b: Decision) -> Bool {
+  a.evidence.size == b.evidence.size
+    and if every i, item in a.evidence { is_as_rare(item.finding, b.evidence[i].finding) } {
+      a.score >= b.score
+    }
+}
+
 // Whether two findings have the same grade, and the first one's values are at least as rare.
 spec fn is_as_rare(a: Finding, b: Finding) -> Bool {
   match (a, b) {
@@ -349,4 +368,19 @@ proof fn rule_of_one_group(model: Model, decision: Decision, group: Group) {
   best = groups.best_of(group, worths)
   groups.best_covers_the_rest(model.groups, worths, group, best)
   groups.sum_is_at_most_one_term(group, best, decision.evidence.map(item => item.weight))
+}
+
+proof fn rule_of_two_scores(model: Model, a: Decision, b: Decision) {
+  require follows(model, a), follows(model, b)
+
+  claim rarer_never_scores_lower(a, b)
+
+  if every i, item in a.evidence { is_as_rare(item.finding, b.evidence[i].finding) } {
+    rules_of_two(model, a, b)
+    groups.more_worth_never_adds_less(
+      model.groups,
+      decisions.worths_alone(model, a.evidence),
+      decisions.worths_alone(model, b.evidence),
+    )
+  }
 }

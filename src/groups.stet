@@ -110,3 +110,62 @@ pub fn covered_worth(group: Group, worth_alone: fn(Int) -> F64) -> F64 {
 
   total - best
 }
+
+// Raising what fields are worth alone never lowers what they add together, though it may change
+// which are covered.
+pub proof fn more_worth_never_adds_less(declared: [Group], high: [Bits], low: [Bits]) {
+  require are_valid(declared, high.size), low.size == high.size
+  require every field, worth in high { worth >= low[field] }
+
+  claim added(declared, high).sum() >= added(declared, low).sum()
+
+  if declared.size == 0 {
+    larger_terms_sum_to_more(added(declared, high), added(declared, low))
+  } else {
+    (rest, last) = (declared[..declared.size - 1], declared[declared.size - 1])
+    last_group_adds_its_best(declared, high)
+    last_group_adds_its_best(declared, low)
+    prove high[best_of(last, high)] >= low[best_of(last, low)]
+    more_worth_never_adds_less(rest, without_gains(last, high), without_gains(last, low))
+  }
+}
+
+// A group adds its best gain once, on top of all of its losses.
+proof fn last_group_adds_its_best(declared: [Group], worths: [Bits]) {
+  require are_valid(declared, worths.size), declared.size >= 1
+
+  spec rest = declared[..declared.size - 1]
+  spec last = declared[declared.size - 1]
+  spec best = best_of(last, worths)
+  spec others = added(rest, without_gains(last, worths))
+  claim added(declared, worths).sum() == others.sum() + max(worths[best], 0)
+
+  best_covers_the_rest(declared, worths, last, best)
+  prove every field in 0..worths.size {
+    is_covered(rest, without_gains(last, worths), field)
+      == (not last.has(field) and is_covered(declared, worths, field))
+  }
+
+  prove added(declared, worths) == others[..best] + [worths[best]] + others[best + 1..]
+  prove others == others[..best] + [min(worths[best], 0)] + others[best + 1..]
+}
+
+spec fn without_gains(group: Group, worths: [Bits]) -> [Bits] {
+  claim result.size == worths.size
+  claim every field, worth in worths {
+    result[field] == if group.has(field) { min(worth, 0) } else { worth }
+  }
+
+  range_list(0, worths.size)
+    .map(field => if group.has(field) { min(worths[field], 0) } else { worths[field] })
+}
+
+proof fn larger_terms_sum_to_more(high: [Bits], low: [Bits]) {
+  require low.size == high.size, every i, term in high { term >= low[i] }
+
+  claim high.sum() >= low.sum()
+
+  if high.size > 0 {
+    larger_terms_sum_to_more(high[..high.size - 1], low[..low.size - 1])
+  }
+}
