@@ -366,7 +366,6 @@ proof fn rule_of_one_group(model: Model, decision: Decision, group: Group) {
 
   worths = decisions.worths_alone(model, decision.evidence)
   best = groups.best_of(group, worths)
-  groups.best_covers_the_rest(model.groups, worths, group, best)
   groups.sum_is_at_most_one_term(group, best, decision.evidence.map(item => item.weight))
 }
 

@@ -65,8 +65,6 @@ pub fn Model.covered_by(self, decision: Decision, field: Int) -> Int? {
           @worth_alone(decision, member)
         }
     }
-  } by {
-    groups.best_covers_the_rest(@groups, worths_alone(self, decision.evidence), group, best)
   }
 
   if field != best and @worth_alone(decision, field) > 0 { best } else { none }

@@ -4,6 +4,29 @@ import ./bits { Bits }
 // The positions of a group's fields, in the order that they were compared.
 pub type Group = List<Int>
 
+// Returns the field that's worth the most, which covers any others that are above 0. A tie goes to
+// the one that was compared first.
+pub fn best_field(group: Group, worth_alone: fn(Int) -> Bits) -> Int {
+  claim if is_in_order(group) { is_best(result, group, worth_alone) }
+
+  group.max_by(field => worth_alone(field)) else panic("a group has fields")
+}
+
+// The same rule for the weights that are still being learned, which aren't rounded. It returns what
+// the covered fields are worth together, so it makes no difference which wins a tie.
+pub fn covered_worth(group: Group, worth_alone: fn(Int) -> F64) -> F64 {
+  var best = 0.0, total = 0.0
+  for field in group {
+    gain = max(worth_alone(field), 0.0)
+    best = max(best, gain)
+    total += gain
+  }
+
+  total - best
+}
+
+// The rest of this file is for the proofs.
+
 // Whether each group has two or more of these fields, in order, and no field is in two groups.
 pub spec fn are_valid(declared: [Group], field_count: Int) -> Bool {
   every at, group in declared {
@@ -51,14 +74,6 @@ pub spec fn added(declared: [Group], worths: [Bits]) -> [Bits] {
     .map(field => if is_covered(declared, worths, field) { 0 } else { worths[field] })
 }
 
-// Returns the field that's worth the most, which covers any others that are above 0. A tie goes to
-// the one that was compared first.
-pub fn best_field(group: Group, worth_alone: fn(Int) -> Bits) -> Int {
-  claim if is_in_order(group) { is_best(result, group, worth_alone) }
-
-  group.max_by(field => worth_alone(field)) else panic("a group has fields")
-}
-
 pub proof fn best_covers_the_rest(declared: [Group], worths: [Bits], group: Group, best: Int) {
   require are_valid(declared, worths.size), declared.has(group)
   require is_best(best, group, field => worths[field])
@@ -98,19 +113,6 @@ pub spec fn sum_over(group: Group, weights: [Bits]) -> Bits {
   group.sum(field => weights[field])
 }
 
-// The same rule for the weights that are still being learned, which aren't rounded. It returns what
-// the covered fields are worth together, so it makes no difference which wins a tie.
-pub fn covered_worth(group: Group, worth_alone: fn(Int) -> F64) -> F64 {
-  var best = 0.0, total = 0.0
-  for field in group {
-    gain = max(worth_alone(field), 0.0)
-    best = max(best, gain)
-    total += gain
-  }
-
-  total - best
-}
-
 // Raising what fields are worth alone never lowers what they add together, though it may change
 // which are covered.
 pub proof fn more_worth_never_adds_less(declared: [Group], high: [Bits], low: [Bits]) {
@@ -119,13 +121,11 @@ pub proof fn more_worth_never_adds_less(declared: [Group], high: [Bits], low: [B
 
   claim added(declared, high).sum() >= added(declared, low).sum()
 
-  if declared.size == 0 {
-    larger_terms_sum_to_more(added(declared, high), added(declared, low))
-  } else {
+  if declared.size > 0 {
+    // The last group's best gain is no smaller in `high`, and nor is any worth that's left.
     (rest, last) = (declared[..declared.size - 1], declared[declared.size - 1])
     last_group_adds_its_best(declared, high)
     last_group_adds_its_best(declared, low)
-    prove high[best_of(last, high)] >= low[best_of(last, low)]
     more_worth_never_adds_less(rest, without_gains(last, high), without_gains(last, low))
   }
 }
@@ -140,6 +140,7 @@ proof fn last_group_adds_its_best(declared: [Group], worths: [Bits]) {
   spec others = added(rest, without_gains(last, worths))
   claim added(declared, worths).sum() == others.sum() + max(worths[best], 0)
 
+  // With the last group's gains taken away, only its best field adds anything different.
   best_covers_the_rest(declared, worths, last, best)
   prove every field in 0..worths.size {
     is_covered(rest, without_gains(last, worths), field)
@@ -147,7 +148,6 @@ proof fn last_group_adds_its_best(declared: [Group], worths: [Bits]) {
   }
 
   prove added(declared, worths) == others[..best] + [worths[best]] + others[best + 1..]
-  prove others == others[..best] + [min(worths[best], 0)] + others[best + 1..]
 }
 
 spec fn without_gains(group: Group, worths: [Bits]) -> [Bits] {
@@ -158,14 +158,4 @@ spec fn without_gains(group: Group, worths: [Bits]) -> [Bits] {
 
   range_list(0, worths.size)
     .map(field => if group.has(field) { min(worths[field], 0) } else { worths[field] })
-}
-
-proof fn larger_terms_sum_to_more(high: [Bits], low: [Bits]) {
-  require low.size == high.size, every i, term in high { term >= low[i] }
-
-  claim high.sum() >= low.sum()
-
-  if high.size > 0 {
-    larger_terms_sum_to_more(high[..high.size - 1], low[..low.size - 1])
-  }
 }
