@@ -64,9 +64,12 @@ demo/main.stet is a fuller start, with two CSV files of different shapes and a c
 |-|-|
 | `Linker.new(left, right, candidates)` | Takes two lists, whose types may differ. A repeated pair is kept once. It fails if a pair is outside the lists. |
 | `compare(name, of_left, of_right, grade)` | Adds a field. The first two functions return a record's value, or none if it's missing. `grade` returns `:equal`, `:close`, `:different` or `:missing`. A value has to be usable as a Map's key, so use a Decimal and not a float. |
+| `group(names)` | Declares that some fields [go together](#fields-that-go-together). It fails, and changes nothing, with `:too_few_names` if there are fewer than two, then with `:no_such_field` if one hasn't been compared, and then with `:already_grouped` if one is given twice or is in another group. The last two hold the first name at fault. |
 | `link(options)` | Learns the weights and decides every pair. It fails if there are no fields, if the weights don't settle, if there are too many matches, or if it seems that [the candidates' key wasn't compared](#if-the-key-isnt-compared). |
-| `linked.decisions` | Each candidate's `pair`, `verdict`, `score` and `evidence`, which has a `finding` and a `weight` for each field. |
-| `linked.model` | The `fields`, each with its `weights` and its rates `among_matches` and `by_chance`. It also has the `thresholds`, the `prior` and `probability(score)`. |
+| `linked.decisions` | Each candidate's `pair`, `verdict`, `score` and `evidence`, which has a `finding` for each field, and the `weight` that it added. |
+| `linked.model` | The `fields`, each with its `weights` and its rates `among_matches` and `by_chance`. It also has the `thresholds`, the `prior` and `probability(score)`. Its `groups` are in the order declared, and each lists its fields' positions in the order compared. |
+| `linked.model.worth_alone(decision, field)` | What the field at that position would add to the pair's score if no other covered it. |
+| `linked.model.covered_by(decision, field)` | The position of the field that counted instead, or none if it isn't covered. |
 | `linked.with_verdict(verdict)` | The decisions with one verdict, best first. |
 | `linked.weight_table()`, `linked.explain(decision)` | The weights, or one pair's evidence, as text. |
 
@@ -80,20 +83,87 @@ demo/main.stet is a fuller start, with two CSV files of different shapes and a c
 
 ## How it scores
 
-A grade's weight is log2(m / u) bits, where m is how often it occurs among matches, and u is how often among all other pairs of the two lists. Expectation-maximization estimates both. An `equal` then gains or loses by how many records share its value. A `close` can only lose, since a rare value may still be close to many. A pair's score is the sum of its fields' weights.
+A grade's weight is log2(m / u) bits, where m is how often it occurs among matches, and u is how often among all other pairs of the two lists. Expectation-maximization estimates both. An `equal` then gains or loses by how many records share its value. A `close` can only lose, since a rare value may still be close to many. That gives a field's *worth alone*, which is its weight in a pair's evidence unless another field of its group covers it. A pair's score is the sum of its fields' weights.
 
 To see what happens by chance, `compare` also grades up to 200,000 pairs that aren't candidates, which its `sample_size` argument changes. So you can pick candidates by the same fields that you compare. The sample's seed is fixed, so the same input always gives the same result.
 
-Two lists of 500,000 records, with 4.2 million candidates and five cheap comparisons, took about 2 seconds and 1.1 GB (trials/bench.stet).
+Two lists of 500,000 records, with 4.2 million candidates and five cheap comparisons, took about 2 seconds and 1.1 GB (trials/bench.stet). A group adds little to either.
 
 ## Choosing fields
 
 - **Compare whatever you picked the candidates by.** If they're the pairs that share a postcode, make the postcode a field. Being a candidate isn't evidence by itself, so without that field every true match may score too low.
-- **Use fields that are independent.** A town and its postcode say the same thing, and would count twice. Make them one field, which is `:close` if only the towns agree. When such fields lead to more matches than records, `link` fails with `:too_many_matches`. Milder cases aren't detected, and can give false matches, even between lists with nobody in common.
-- **Use at least three.** With two, the data can't determine the weights, and matches may be missed. With one, nothing is a match, and the likelier pairs go to review. A field that gives every pair the same grade, or is always missing, doesn't count.
+- **Use fields that are independent, or [declare them a group](#fields-that-go-together).** A town and its postcode say the same thing, and would count twice. When such fields lead to more matches than records, `link` fails with `:too_many_matches`. Milder cases aren't detected, and can give false matches, even between lists with nobody in common.
+- **Use at least three.** With two, the data can't determine the weights, and matches may be missed. With one, nothing is a match, and the likelier pairs go to review. A field that gives every pair the same grade, or is always missing, doesn't count, and a group counts as one.
 - **Tidy a value as you return it,** since rarity goes by `==`.
 - **Return none for a blank or an "unknown", or [grade it `:missing`](#blanks).** Otherwise two of them will agree.
 - **Grade a tolerance as `close`,** and keep `equal` for the same value. If prices within 10% are `equal`, an odd price gets a bonus that it hasn't earned.
+
+## Fields that go together
+
+Housemates share a surname, a street and a postcode. That's one coincidence, and counting it three times makes them match. So compare those fields, and then declare them a group:
+
+```stet
+import records/linkage { Linker, Pair }
+
+data Person { given: Text, born: Int, surname: Text, street: Text?, postcode: Text }
+
+// Each household has three people.
+fn person(id: Int) -> Person {
+  home = id / 3
+  Person {
+    given: "given {id % 41}",
+    born: 1925 + id % 101,
+    surname: "surname {home % 67}",
+    street: "street {home}",
+    postcode: "postcode {home / 10}",
+  }
+}
+
+fn main() {
+  // One of each household is in both lists, so there are 200 true pairs.
+  voters = List.filled_by(400, i => person(i / 2 * 3 + 1 + i % 2))
+  patients = List.filled_by(400, i => person(i / 2 * 3 + 2 * (i % 2)))
+
+  var candidates = List<Pair>()
+  for left, voter in voters {
+    for right, patient in patients {
+      if voter.postcode == patient.postcode { candidates.push(Pair { left, right }) }
+    }
+  }
+
+  var linker = Linker.new(voters, patients, candidates)
+  linker.compare("given", a => a.given, b => b.given, linkage.exactly)
+  linker.compare("born", a => a.born, b => b.born, linkage.exactly)
+  linker.compare("surname", a => a.surname, b => b.surname, linkage.exactly)
+  linker.compare("street", a => a.street, b => b.street, linkage.exactly)
+  linker.compare("postcode", a => a.postcode, b => b.postcode, linkage.exactly)
+  Console.print("{linker.link().with_verdict(:match).size} matches with no group")
+
+  linker.group(["surname", "street", "postcode"])
+  linked = linker.link()
+  matches = linked.with_verdict(:match)
+  Console.print("{matches.size} matches with it, such as:")
+  Console.print(linked.explain(matches[0]))
+}
+```
+
+```text
+800 matches with no group
+200 matches with it, such as:
+given      +5.39  equal, shared by 20 records
+born       +7.31  equal, shared by 6 records
+surname     0.00  equal, shared by 12 records, covered by street (+6.17 alone)
+street     +8.05  equal, shared by 4 records
+postcode    0.00  equal, shared by 40 records, covered by street (+4.35 alone)
+score     +20.75  match, 99.955% likely
+```
+
+Of a group's fields whose worth alone is above 0, only the largest counts, and a tie goes to the one that was compared first. The others above 0 are *covered*, and add 0. A field that's worth 0 or less counts as usual, so two differences both count. This is decided pair by pair, so if the street is missing, the surname can count instead. The same rule applies while the weights are learned.
+
+You may declare several groups, and compare more fields afterwards. The weight table ends with a line for each, such as `together: surname, street, postcode`.
+
+- **The package doesn't find groups for you.** Fields that go together and aren't declared can still give false matches with no warning.
+- **A group is cautious, so some true pairs will score lower.** It gets credit for one agreement, and pays for every difference. On made-up lists of 500,000 people in households, 89% of the true pairs among the candidates were matched, 6% went to review and 5% were rejected.
 
 ## Blanks
 
@@ -127,9 +197,17 @@ Whenever `link` returns a result (proved.stet):
 - A higher score never has a worse verdict.
 - A pair's evidence for a field is what your comparison says of that pair's own two values, the left one first. An agreement shows the true number of records, in both lists, that hold either value.
 - A field adds exactly 0 to the score if either record's value is none, or if your comparison says `missing`. One that's `different` never adds more than 0.
-- Of two pairs that are both `equal` on a field, or both `close`, the one whose values fewer records hold gets at least as much for it.
-- A pair's evidence adds up to its score exactly.
+- Of two pairs that are both `equal` on a field, or both `close`, the one whose values fewer records hold has at least as large a worth alone for it.
+- Of two pairs with the same grade on every field, one whose agreeing values are all at least as rare never scores lower.
+- A pair's evidence adds up to its score exactly, with groups or without.
 - Two records are only a match if your comparisons call them `equal` or `close` on at least one field.
+
+Of groups, in any result (proved.stet):
+
+- The model's groups have just the fields that you named, and are in the order declared.
+- At most one of a group's fields adds more than 0. A group never adds more than its best field is worth alone, or 0 if that's larger.
+- A field is only ever covered by one in its own group that's worth at least as much, and that counts in full. Neither of the two is missing.
+- A covered field adds 0, and any other adds just its worth alone.
 
 Of `check_equal_pairs` (proved.stet):
 
@@ -139,19 +217,21 @@ Of `check_equal_pairs` (proved.stet):
 Of the calls themselves (linkage.stet):
 
 - `Linker.new` fails just when a pair is outside the lists. `compare` fails just when its name has been used, and then changes nothing.
+- `group` fails just for its three problems, in their order and with the first name at fault, and then changes nothing.
 - `link` fails with `:no_fields` just when there are none, and never returns more matches than `max_matches` allows.
 - `with_verdict` lists all the decisions with that verdict and no others, with the highest score first.
 
-**Where the proofs stop.** Stet proves generic code for the types that it's given. The first two lists are proved for records whose fields are whole numbers, with any sample size, any options, and any comparison that has no effects and always gives the same grade for the same values. The proofs say nothing about a call that panics.
+**Where the proofs stop.** Stet proves generic code for the types that it's given. The first three lists are proved for records whose fields are whole numbers, with any groups, any sample size, any options, and any comparison that has no effects and always gives the same grade for the same values. In the first, the groups are declared after all the fields are compared. The proofs say nothing about a call that panics.
 
 ## What's only tested
 
-- **How good the weights are.** The proofs would hold if every weight were 0. The tests recover known rates from generated data, and check the rates, weights and verdicts for small generated lists against a slow, plain model (tests/plain_model.tests). They also check, on generated catalogs, that no field makes chance pairs look like matches on average (tests/evidence.tests). On made-up lists of 1,000 and of 500,000 people, at least 99% of the matches have to be true, and 95% of the true pairs among the candidates have to be matched. It hasn't been tried on real labeled data.
+- **How good the weights are.** The proofs would hold if every weight were 0. The tests recover known rates from generated data, and check the rates, weights and verdicts for small generated lists against a slow, plain model (tests/plain_model.tests). They also check, on generated catalogs, that no field makes chance pairs look like matches on average (tests/evidence.tests). On made-up lists of 1,000 and of 500,000 people, at least 99% of the matches have to be true, and 95% of the true pairs among the candidates have to be matched. For people in households, with a group, those are 99% and 85%, on lists of 20,000 and of 500,000. It hasn't been tried on real labeled data.
+- **That groups apply while the weights are learned,** against the same plain model.
 - **The sample of other pairs:** that it's as large as `sample_size` allows, reaches all of both lists evenly, leaves out the candidates, and is the same each time.
 - **That blanks give the same result as none,** on generated lists and sample sizes (tests/blanks.tests).
 - **That the thresholds stand for the probabilities in `Options`.**
 - **That `link` returns a result at all.** The proofs would hold if it always failed with `:not_settled` or `:too_many_matches`. Many weak fields and few matches can keep the weights from settling.
-- **That fewer than two useful fields make no match,** and that `close` gets no bonus.
-- **The text** of `weight_table` and `explain`, and the example above.
+- **That fewer than two useful fields make no match,** with a group counting as one, and that `close` gets no bonus.
+- **The text** of `weight_table` and `explain`, and the examples above.
 
 The ranges of the options and of `sample_size`, and indexes and sums that aren't proved safe, are checked at run time.
