@@ -1,14 +1,14 @@
 # Notes
 
 ## Open questions
-- When a group is declared, a name that's given twice is taken to be at fault from its first place. So given, street, given fails on "given", even if street is already in a group. Should it be at fault only where it's repeated?
+- If a pair that's held back kept its score, it could outscore a match, which rule 2 and SPEC.md forbid. So its score is lowered to just under the match threshold, and its probability falls with it. Would you rather it kept its score, with an exception to rule 2?
 
 ## Rules that must always hold
 1. Every pair that I supply gets exactly one verdict: match, review or nonmatch.
-2. A higher score never gets a worse verdict.
+2. A higher score never gets a worse verdict, even if a pair is held back.
 3. A missing field counts neither for nor against a pair. It never covers another, and is never covered.
 4. Agreeing on a rare value is worth at least as much, alone, as agreeing on a common one.
-5. The evidence that I'm shown adds up to the score, exactly, with groups or without.
+5. The evidence that I'm shown adds up to the score, exactly, with groups and strict fields or without.
 6. Two records that agree on nothing are never called a match.
 7. With `check_equal_pairs` on, I never get a result that meets its three conditions, and I'm never refused for that reason unless the result would have met them.
 8. That refusal never changes a weight, a score or a verdict in a result that I do get.
@@ -16,6 +16,8 @@
 10. A group never adds more to a score than its best field is worth alone, or 0 if that's larger.
 11. A field is only ever covered by one in its own group that's worth at least as much, and that counts in full.
 12. Of two pairs with the same grade on every field, one whose agreeing values are all at least as rare never scores lower.
+13. A pair that's `different` on a strict field is never a match.
+14. A pair that isn't held back has the same score, evidence and verdict as with no strict field.
 
 ## Other rules
 - A record may match several others.
@@ -31,3 +33,5 @@
 - With no candidates, `link` succeeds and returns no decisions.
 - While the weights are learned, a group's fields cover each other by grade alone, with no rarity or rounding. A covered field's grade still counts toward its own rates.
 - A covered field still agrees, for the three conditions of `check_equal_pairs`.
+- When a group is declared, a name that's given twice is at fault from its first place. So given, street, given fails on "given", even if street is already in a group.
+- Whether a pair that's held back goes to review depends on the two thresholds as rounded scores, and not on the two probabilities. Probabilities that round to the same score leave no room for a review.
