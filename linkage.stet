@@ -1,8 +1,9 @@
 // Finds the records of two lists that describe the same thing, by the Fellegi-Sunter model. It
 // needs no identifiers and no labeled examples.
 //
-// Make a Linker with the lists and the candidate pairs, call `compare` for each field and `group`
-// for any that go together, and then call `link`.
+// Make a Linker with the lists and the candidate pairs, call `compare` for each field, `group`
+// for any that go together and `mark_strict` for any that a match mustn't differ on, and then call
+// `link`.
 
 pub module
 
@@ -86,6 +87,7 @@ pub type Linker<Left, Right> {
   pub readonly candidates: Set<Pair>,
   columns: List<Column> = [],
   pub readonly groups: List<Group> = [],
+  pub readonly strict: List<Int> = [],
 }
   claim every column in @columns { column.findings.size == @candidates.size }
   claim groups.are_valid(@groups, @columns.size)
@@ -263,6 +265,14 @@ spec fn is_first(name: Str, names: [Str], is_at_fault: fn(Str) -> Bool) -> Bool 
   }
 }
 
+// Makes a field strict, so that a pair that's `different` on it is held back from being a match. It
+// has to have been compared already. Marking it again changes nothing.
+pub fn Linker.mark_strict(edit self, name: Str) fails Problem {
+  field = @columns.find_where(column => column.name == name) else fail :no_such_field(name)
+  @strict.push_unique(field)
+  @strict.sort()
+}
+
 // A comparison for a field whose values are either the same or not.
 pub fn exactly<Value: Equal>(a: Value, b: Value) -> Grade {
   claim (result == :equal) == (a == b), result is :equal | :different
@@ -309,7 +319,7 @@ pub fn Linker.link(self, options: Options = Options {}) -> Linkage fails Problem
   claim if succeeds and options.check_equal_pairs { not @calls_for_refusal(result.decisions) }
 
   if @columns.is_empty() { fail :no_fields }
-  model = learn(@columns, @groups, @left.size, @right.size, options)
+  model = Model { ..learn(@columns, @groups, @left.size, @right.size, options), strict: @strict }
   decided = @decide_all(model)
 
   // The model takes fields to be independent unless they're a group. Given both a postcode and a

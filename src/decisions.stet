@@ -21,6 +21,7 @@ pub data Decision {
 pub data Model {
   fields: List<Field>,
   groups: List<Group> = [],  // They're in the order that they were declared.
+  strict: List<Int> = [],  // The positions of the strict fields, in the order compared.
   prior: Bits,  // The odds that two records match, before any of their fields are compared.
   thresholds: Thresholds,
 }

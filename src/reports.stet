@@ -25,12 +25,15 @@ pub fn weight_table(model: Model) -> Text {
   }
 
   // These lines are a table of their own, so that they don't widen the first column.
-  together: List<List<Text>> = model.groups.map(group => {
-    ["together: " + group.map(field => model.fields[field].name).join(", ")]
-  })
+  var notes: List<List<Text>> = model.groups.map(group => ["together: {names_of(model, group)}"])
+  if not model.strict.is_empty() { notes.push(["strict: {names_of(model, model.strict)}"]) }
 
   unicode.format_table(rows, [:left, :left, :right, :right, :right])
-    + unicode.format_table(together, [])
+    + unicode.format_table(notes, [])
+}
+
+fn names_of(model: Model, fields: [Int]) -> Text {
+  fields.map(field => model.fields[field].name).join(", ")
 }
 
 pub fn explain(model: Model, decision: Decision) -> Text {
