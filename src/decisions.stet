@@ -13,6 +13,7 @@ pub data Evidence { finding: Finding, weight: Bits }
 pub data Decision {
   pair: Pair,
   verdict: Verdict,
+  is_held_back: Bool = false,  // Whether it would be a match, but for a strict field that differs.
   score: Bits,
   evidence: List<Evidence>,  // There's one for each field, in order.
 }
@@ -29,7 +30,8 @@ pub data Model {
 // Returns the model's probability that a pair with this score is a match.
 pub fn Model.probability(self, score: Bits) -> F64 { bits.probability(F64(@prior) + F64(score)) }
 
-// Returns what the field at this position would add to a pair's score if it were in no group.
+// Returns what the field at this position would add to a pair's score if it were in no group, and
+// weren't strict.
 pub fn Model.worth_alone(self, decision: Decision, field: Int) -> Bits {
   require 0 <= field < @fields.size, decision.evidence.size == @fields.size
 
@@ -99,7 +101,23 @@ pub fn decide(model: Model, pair: Pair, findings: [Finding]) -> Decision {
   }
 
   score = evidence.sum(item => item.weight)
-  Decision { pair, verdict: model.thresholds.verdict(score), score, evidence }
+  var decision = Decision { pair, verdict: model.thresholds.verdict(score), score, evidence }
+  if decision.verdict == :match
+      and model.strict.first_where(field => findings[field] == :different) is some(field) {
+    hold_back(edit decision, field, model.thresholds)
+  }
+
+  decision
+}
+
+// Changing only the verdict would let this pair outscore a match. So the field takes off just
+// enough to bring the score under the threshold, and the evidence still adds up.
+fn hold_back(edit decision: Decision, field: Int, thresholds: Thresholds) {
+  score = thresholds.match_from - 0.01
+  decision.evidence[field].weight -= decision.score - score
+  decision.score = score
+  decision.verdict = thresholds.verdict(score)
+  decision.is_held_back = true
 }
 
 // Of a group's weights that are above 0, this leaves only the best.

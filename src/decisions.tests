@@ -64,3 +64,36 @@ test "a covered field keeps its finding, and is explained by the field that coun
     "score  +3.00  review, 88.889% likely",
   ]
 }
+
+test "a pair that's exactly on the threshold is held back, and one just under it isn't" {
+  (match_from, is_held_back, weight) =
+    each((Bits(7), true, Bits(-2.01)), (Bits(7.01), false, Bits(-2)))
+  model = Model {
+    ..model_with([]),
+    strict: [3],
+    thresholds: Thresholds { review_from: 0, match_from },
+  }
+
+  decision =
+    decide(model, Pair { left: 0, right: 0 }, [:equal(2), :equal(2), :equal(2), :different])
+  expect decision.verdict == :review and decision.is_held_back == is_held_back
+  expect decision.evidence[3].weight == weight
+}
+
+test "only a field that's both strict and different is said to hold a pair back" {
+  model = Model {
+    ..model_with([]),
+    strict: [1, 2],
+    thresholds: Thresholds { review_from: 0, match_from: 1 },
+  }
+
+  decision =
+    decide(model, Pair { left: 0, right: 0 }, [:different, :equal(2), :different, :equal(2)])
+  expect reports.explain(model, decision).lines() == [
+    "a      -2.00  different",
+    "b      +3.00  equal, shared by 2 records",
+    "c      -3.01  different, so held back",
+    "d      +3.00  equal, shared by 2 records",
+    "score  +0.99  review, 66.512% likely",
+  ]
+}

@@ -45,6 +45,10 @@ pub fn explain(model: Model, decision: Decision) -> Text {
       description += ", covered by {model.fields[best].name} ({alone} alone)"
     }
 
+    if decision.is_held_back and item.finding == :different and model.strict.has(i) {
+      description += ", so held back"
+    }
+
     rows.push([model.fields[i].name, signed(item.weight), description])
   }
 
