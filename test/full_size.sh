@@ -19,3 +19,12 @@ tmp/full_size households | tr -d ',:' | awk '
     exit !(NR == 3 && all_pairs > 4000000 &&
       real["match"] >= 0.99 * pairs["match"] && real["match"] >= 0.85 * all_real)
   }'
+
+# With given strict, the 4% of true pairs that have a wrong given name on either side go to review.
+tmp/full_size strict | tr -d ',:' | awk '
+  { print; pairs[$1] = $2; real[$1] = $4; all_pairs += $2; all_real += $4 }
+  END {
+    exit !(NR == 3 && all_pairs > 4000000 &&
+      real["match"] >= 0.99 * pairs["match"] && real["match"] >= 0.95 * all_real &&
+      real["nonmatch"] <= 0.02 * all_real && real["review"] >= 0.03 * all_real)
+  }'

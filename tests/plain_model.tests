@@ -31,10 +31,11 @@ fn Case.pairs(self) -> List<Pair> {
   })
 }
 
-fn Case.link(self) -> Linkage {
+fn Case.link(self, strict: [Int] = []) -> Linkage {
   var linker = Linker.new(@left, @right, @candidates)
   for field in 0..@sets.sum(set => set.size) {
     linker.compare("field {field}", a => a[field], b => b[field], (a, b) => lopsided(a, b))
+    if strict.has(field) { linker.mark_strict("field {field}") }
   }
 
   for set in @sets {
@@ -189,11 +190,31 @@ fn Case.expect_plain_decisions(self, linked: Linkage) {
   }
 }
 
+// `usual` is the result with no strict field, which has been checked against the plain model.
+fn Case.expect_held_back(self, linked: Linkage, usual: Linkage, strict: [Int]) {
+  expect linked.model == linkage.Model { ..usual.model, strict }
+  expect linked.decisions.map(decision => decision.pair) == @candidates
+  expect linked.decisions.sorted_by(each => each.score).map(each => each.verdict.rank).is_sorted()
+
+  for i, decision in linked.decisions {
+    before = usual.decisions[i]
+    differs = strict.any(field => @grade(decision.pair, field) == :different)
+    expect decision.is_held_back == (before.verdict == :match and differs)
+    if decision.is_held_back {
+      expect decision.verdict == :review
+      expect decision.score == decision.evidence.sum(item => item.weight)
+    } else {
+      expect decision == before
+    }
+  }
+}
+
 test "the rates, weights and verdicts are those of the plain model" (
   left: Records,
   others: Records,
   shared: u8,
   dropped: List<u8>,
+  is_strict: [Bool; 4],
 ) {
   // The right list begins with some of the left one's records, so that there are matches to find.
   right = left.first_items(shared) + others
@@ -208,4 +229,7 @@ test "the rates, weights and verdicts are those of the plain model" (
   linked = case.link()
   case.expect_settled(linked)
   case.expect_plain_decisions(linked)
+
+  strict = List.filled_by(linked.model.fields.size, i => i).filter(field => is_strict[field])
+  case.expect_held_back(case.link(strict), linked, strict)
 }

@@ -1,6 +1,6 @@
 // Links two made-up lists of 500,000 people. Time the built program to measure the package.
 // Given the argument `households`, it puts them in households, and declares what they share a
-// group.
+// group. Given `strict`, it makes the given name strict.
 import linkage { Verdict }
 import ./people
 
@@ -11,7 +11,8 @@ fn main() {
     (people.generate(1, 500_000, 250_000), List<Text>())
   }
 
-  linked = lists.link(lists.pairs_sharing(person => person.postcode), group)
+  strict: List<Text> = if Env.args().any(arg => arg == "strict") { ["given"] } else { [] }
+  linked = lists.link(lists.pairs_sharing(person => person.postcode), group, strict)
   for verdict in Verdict.all {
     total = linked.decisions.count(decision => decision.verdict == verdict)
     real = linked.decisions.count(decision => {

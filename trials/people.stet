@@ -96,7 +96,12 @@ pub fn Lists.pairs_sharing(self, key_of: fn(Person) -> Int?) -> List<Pair> {
 
 pub fn Lists.is_match(self, pair: Pair) -> Bool { @left[pair.left].id == @right[pair.right].id }
 
-pub fn Lists.link(self, candidates: [Pair], group: [Str] = []) -> linkage.Linkage {
+pub fn Lists.link(
+  self,
+  candidates: [Pair],
+  group: [Str] = [],
+  strict: [Str] = [],
+) -> linkage.Linkage {
   var linker = Linker.new(@left, @right, candidates)
   linker.compare("given", a => a.given, b => b.given, by_spelling)
   linker.compare("surname", a => a.surname, b => b.surname, by_spelling)
@@ -104,6 +109,7 @@ pub fn Lists.link(self, candidates: [Pair], group: [Str] = []) -> linkage.Linkag
   linker.compare("street", a => a.street, b => b.street, by_spelling)
   linker.compare("postcode", a => a.postcode, b => b.postcode, by_spelling)
   if not group.is_empty() { linker.group(group) }
+  for name in strict { linker.mark_strict(name) }
   linker.link()
 }
 

@@ -81,6 +81,25 @@ test "housemates are most of the matches, until the fields that they share are a
   expect lists.true_matches(matches) * 100 >= lists.true_matches(linked.decisions) * 85
 }
 
+test "a strict given name holds back twins, and also true pairs whose name has changed" {
+  var lists = generate(1, 5000, 2500)
+  for i in 0..100 {
+    lists.right.push(Person { ..lists.left[i], id: 10_000 + i, given: 2 * (2000 + i) })
+  }
+
+  candidates = lists.pairs_sharing(person => person.postcode)
+  usual = lists.link(candidates).with_verdict(:match)
+  expect usual.size - lists.true_matches(usual) >= 80
+
+  // Twins still match where a given name is missing, as 5% are.
+  linked = lists.link(candidates, strict: ["given"])
+  matches = linked.with_verdict(:match)
+  expect matches.size - lists.true_matches(matches) <= 10
+
+  held = linked.with_verdict(:review).filter(decision => decision.is_held_back)
+  expect matches.size + held.size == usual.size and lists.true_matches(held) > 0
+}
+
 test "ten records on each side are enough to learn from" {
   lists = generate(each(0..5), 10, 5)
   matches = lists.link(lists.pairs_sharing(_ => 0)).with_verdict(:match)
