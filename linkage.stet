@@ -90,7 +90,9 @@ pub type Linker<Left, Right> {
   pub readonly strict: List<Int> = [],
 }
   claim every column in @columns { column.findings.size == @candidates.size }
+  claim @columns.all_distinct(column => column.name)
   claim groups.are_valid(@groups, @columns.size)
+  claim @strict.is_sorted(), every field in @strict { 0 <= field < @columns.size }
 
 // Whether these are the two lists that it links.
 pub spec fn Linker.has_lists(self, left: [Left], right: [Right]) -> Bool {
@@ -118,7 +120,10 @@ pub fn Linker.new(left: [Left], right: [Right], candidates: [Pair]) -> Linker<Le
   }
 
   claim if succeeds {
-    result.has_lists(left, right) and result.field_names().size == 0 and result.groups.size == 0
+    result.has_lists(left, right)
+      and result.field_names().size == 0
+      and result.groups.size == 0
+      and result.strict.size == 0
   }
 
   for pair in candidates {
@@ -165,9 +170,9 @@ pub fn Linker.compare<Left, Right, Value: Key + Copy + Owned>(
     }
   }
 
-  // The lists, the candidates, the groups and the earlier fields are left alone.
+  // The lists, the candidates, the groups, the marks and the earlier fields are left alone.
   claim @has_lists(old @left, old @right), identical(@candidates, old @candidates)
-  claim @groups == old @groups
+  claim @groups == old @groups, @strict == old @strict
   claim every earlier in 0..field {
     every i in 0..@candidates.size { @finding(earlier, i) == (old self).finding(earlier, i) }
   }
@@ -215,7 +220,7 @@ pub fn Linker.group(edit self, names: [Str]) fails Problem {
   }
 
   claim @has_lists(old @left, old @right), identical(@candidates, old @candidates)
-  claim identical(@columns, old @columns)
+  claim identical(@columns, old @columns), @strict == old @strict
 
   if names.size < 2 { fail :too_few_names }
 
@@ -268,9 +273,29 @@ spec fn is_first(name: Str, names: [Str], is_at_fault: fn(Str) -> Bool) -> Bool 
 // Makes a field strict, so that a pair that's `different` on it is held back from being a match. It
 // has to have been compared already. Marking it again changes nothing.
 pub fn Linker.mark_strict(edit self, name: Str) fails Problem {
+  claim succeeds == @field_names().has(name)
+  claim if fails {
+    fails :no_such_field(unknown) and unknown == name and identical(self, old self)
+  }
+
+  // It marks just that field, and changes nothing else.
+  claim every field, compared in @field_names() {
+    @strict.has(field) == ((old @strict).has(field) or compared == name)
+  }
+
+  claim @differs_only_in_strict(old self)
+
   field = @columns.find_where(column => column.name == name) else fail :no_such_field(name)
   @strict.push_unique(field)
   @strict.sort()
+}
+
+// Whether two linkers are the same, apart from which of their fields are strict.
+pub spec fn Linker.differs_only_in_strict(self, other: Linker<Left, Right>) -> Bool {
+  @has_lists(other.left, other.right)
+    and identical(@candidates, other.candidates)
+    and identical(@columns, other.columns)
+    and @groups == other.groups
 }
 
 // A comparison for a field whose values are either the same or not.
@@ -289,6 +314,7 @@ pub fn Linker.link(self, options: Options = Options {}) -> Linkage fails Problem
   claim if succeeds {
     result.model.fields.map(field => field.name) == @field_names()
       and result.model.groups == @groups
+      and result.model.strict == @strict
   }
 
   claim if succeeds {
@@ -336,7 +362,7 @@ pub fn Linker.link(self, options: Options = Options {}) -> Linkage fails Problem
 }
 
 fn Linker.decide_all(self, model: Model) -> List<Decision> {
-  proved require groups.are_valid(model.groups, model.fields.size)
+  proved require groups.are_valid(model.groups, model.fields.size), model.strict.is_sorted()
 
   claim result.map(decision => decision.pair) == @candidates.keys()
   claim every i, decision in result {

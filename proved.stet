@@ -1,7 +1,7 @@
 // The rules of NOTES.md, stated of whatever `link` returns. This file is only here for its proofs.
 import ./linkage { Decision, Field, Finding, Grade, Linkage, Linker, Model, Options, Pair }
 import ./src/comparing { is_finding_for, records_holding }
-import ./src/decisions { follows }
+import ./src/decisions { follows, lowers_score }
 import ./src/groups { Group }
 import ./src/weights
 
@@ -9,13 +9,14 @@ import ./src/weights
 pub type Record = Map<Text, Int>
 
 // Links two lists as a caller would. `grade` stands for any comparisons, one for each field's name.
-// `together` has the names for each group.
+// `together` has the names for each group, and `strict` has those to mark.
 pub fn link_lists(
   left: [Record],
   right: [Record],
   candidates: [Pair],
   names: [Text],
   together: [List<Text>],
+  strict: [Text],
   grade: pure fn(Str, Int, Int) -> Grade,
   sample_size: Size,
   options: Options,
@@ -23,6 +24,7 @@ pub fn link_lists(
   claim if succeeds { each_pair_has_one_verdict(candidates, result.decisions) }
   claim if succeeds { result.model.fields.map(field => field.name) == names }
   claim if succeeds { are_as_declared(result.model.groups, names, together) }
+  claim if succeeds { are_as_marked(result.model.strict, names, strict) }
   claim if succeeds {
     every decision in result.decisions {
       missing_counts_for_nothing(decision)
@@ -93,11 +95,23 @@ pub fn link_lists(
     }
   }
 
+  // Two records that differ on a strict field aren't a match.
+  claim if succeeds {
+    every name in strict {
+      every decision in result.decisions {
+        decision.verdict != :match
+          or true_grade(left, right, decision.pair, name, grade) != :different
+      }
+    }
+  }
+
   var linker = Linker.new(left, right, candidates)
   spec pairs = linker.candidates
   for done, name in names {
     invariant linker.has_lists(left, right), identical(linker.candidates, pairs)
-    invariant linker.field_names() == names[..done], linker.groups.size == 0
+    invariant linker.field_names() == names[..done],
+      linker.groups.size == 0,
+      linker.strict.size == 0
     invariant every field in 0..done {
       every i, pair in pairs.keys() {
         is_finding_for(
@@ -126,9 +140,17 @@ pub fn link_lists(
       every i in 0..pairs.size { linker.finding(field, i) == compared.finding(field, i) }
     }
 
-    invariant are_as_declared(linker.groups, names, together[..done])
+    invariant are_as_declared(linker.groups, names, together[..done]), linker.strict.size == 0
 
     linker.group(group)
+  }
+
+  spec grouped = linker
+  for done, name in strict {
+    invariant linker.differs_only_in_strict(grouped)
+    invariant are_as_marked(linker.strict, names, strict[..done])
+
+    linker.mark_strict(name)
   }
 
   linked = linker.link(options)
@@ -181,7 +203,7 @@ pub proof fn the_check_only_refuses(linker: Linker<Record, Record>, options: Opt
   }
 }
 
-// The rules of groups hold however the calls of `compare` and `group` were mixed.
+// The rules of groups hold however the calls of `compare`, `group` and `mark_strict` were mixed.
 pub proof fn groups_keep_their_rules(linker: Linker<Record, Record>, options: Options) {
   claim if linker.link(options) returns linked {
     every decision in linked.decisions {
@@ -215,6 +237,52 @@ pub proof fn groups_keep_their_rules(linker: Linker<Record, Record>, options: Op
   }
 }
 
+// Strict fields change nothing that's learned, and no decision but those that they hold back.
+pub proof fn strict_fields_only_hold_back(
+  plain: Linker<Record, Record>,
+  marked: Linker<Record, Record>,
+  options: Options,
+) {
+  require plain.strict.size == 0, marked.differs_only_in_strict(plain)
+
+  claim if plain.link(options) returns usual and marked.link(options) returns linked {
+    identical(linked.model, Model { ..usual.model, strict: marked.strict })
+      and linked.decisions.size == usual.decisions.size
+      and every i, decision in linked.decisions {
+        is_held_back_or_unchanged(linked.model, decision, usual.decisions[i])
+      }
+  }
+
+  if plain.link(options) returns usual and marked.link(options) returns linked {
+    prove every i, decision in linked.decisions {
+      is_held_back_or_unchanged(linked.model, decision, usual.decisions[i])
+    } by {
+      rule_of_holding_back(linked.model, decision, usual.model, usual.decisions[i])
+    }
+  }
+}
+
+// `usual` is the same pair's decision with no strict field.
+spec fn is_held_back_or_unchanged(model: Model, decision: Decision, usual: Decision) -> Bool {
+  differs = any field, item in usual.evidence {
+    model.strict.has(field) and item.finding == :different
+  }
+
+  if usual.verdict == :match and differs {
+    (review_from, match_from) = (model.thresholds.review_from, model.thresholds.match_from)
+    decision.is_held_back
+      and decision.score == match_from - 0.01
+      and decision.verdict == if review_from == match_from { :nonmatch } else { :review }
+  } else {
+    not decision.is_held_back and decision == usual
+  }
+}
+
+spec fn are_as_marked(marked: [Int], names: [Text], strict: [Text]) -> Bool {
+  (every name in strict { names.has(name) })
+    and every field, name in names { marked.has(field) == strict.has(name) }
+}
+
 spec fn are_as_declared(declared: [Group], names: [Text], together: [List<Text>]) -> Bool {
   declared.size == together.size and every at, group in declared {
     every field, name in names { group.has(field) == together[at].has(name) }
@@ -236,7 +304,8 @@ spec fn counts_once(model: Model, decision: Decision, group: Group) -> Bool {
 }
 
 // A field adds its worth alone, unless it's covered by one of its group that's worth as much and
-// counts in full. Both of those agree, so neither is missing.
+// counts in full. Both of those agree, so neither is missing. The only other field that adds less
+// is the one that lowers the score of a pair that's held back.
 spec fn counts_or_is_covered(
   model: Model,
   decision: Decision,
@@ -246,6 +315,7 @@ spec fn counts_or_is_covered(
   require follows(model, decision), 0 <= field < model.fields.size
 
   (item, alone) = (decision.evidence[field], model.worth_alone(decision, field))
+  if lowers_score(model, decision, field) { return covered_by is none and item.weight < alone }
   best = covered_by else return item.weight == alone
   best != field
     and (any group in model.groups { group.has(field) and group.has(best) })
@@ -382,4 +452,13 @@ proof fn rule_of_two_scores(model: Model, a: Decision, b: Decision) {
       decisions.worths_alone(model, b.evidence),
     )
   }
+}
+
+proof fn rule_of_holding_back(model: Model, decision: Decision, plain: Model, usual: Decision) {
+  require follows(model, decision), follows(plain, usual)
+  require plain.strict.size == 0, identical(model, Model { ..plain, strict: model.strict })
+  require decision.pair == usual.pair
+  require every field, item in decision.evidence { item.finding == usual.evidence[field].finding }
+
+  claim is_held_back_or_unchanged(model, decision, usual)
 }

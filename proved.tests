@@ -9,6 +9,7 @@ test "the function that the rules are proved of links a list with its own copy" 
     candidates,
     names,
     each([], [["c", "a"]]),
+    each([], ["b"]),
     (_, a, b) => linkage.exactly(a, b),
     100,
     Options {},

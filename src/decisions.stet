@@ -42,7 +42,8 @@ pub fn Model.worth_alone(self, decision: Decision, field: Int) -> Bits {
 pub fn Model.covered_by(self, decision: Decision, field: Int) -> Int? {
   require 0 <= field < @fields.size, decision.evidence.size == @fields.size
 
-  // It's a better field of the same group, which counts in full. Any other field counts in full.
+  // It's a better field of the same group, which counts in full. Any other field counts in full,
+  // unless it lowers the score of a pair that's held back.
   spec alone = @worth_alone(decision, field)
   claim if follows(self, decision) {
     if result is some(best) {
@@ -52,6 +53,8 @@ pub fn Model.covered_by(self, decision: Decision, field: Int) -> Int? {
         and decision.evidence[best].weight == @worth_alone(decision, best)
         and (decision.evidence[best].weight > alone
           or (decision.evidence[best].weight == alone and best < field))
+    } else if lowers_score(self, decision, field) {
+      decision.evidence[field].weight < alone
     } else {
       decision.evidence[field].weight == alone
     }
@@ -61,12 +64,13 @@ pub fn Model.covered_by(self, decision: Decision, field: Int) -> Int? {
   best = groups.best_field(group, member => @worth_alone(decision, member))
   prove if follows(self, decision) {
     every member in group {
-      decision.evidence[member].weight
-        == if member != best and @worth_alone(decision, member) > 0 {
-          0
-        } else {
-          @worth_alone(decision, member)
-        }
+      lowers_score(self, decision, member)
+        or decision.evidence[member].weight
+          == if member != best and @worth_alone(decision, member) > 0 {
+            0
+          } else {
+            @worth_alone(decision, member)
+          }
     }
   }
 
@@ -76,7 +80,7 @@ pub fn Model.covered_by(self, decision: Decision, field: Int) -> Int? {
 // `findings` has one for each field.
 pub fn decide(model: Model, pair: Pair, findings: [Finding]) -> Decision {
   require findings.size == model.fields.size
-  proved require groups.are_valid(model.groups, model.fields.size)
+  proved require groups.are_valid(model.groups, model.fields.size), model.strict.is_sorted()
 
   claim result.pair == pair and follows(model, result)
   claim every i, finding in findings { result.evidence[i].finding == finding }
@@ -101,11 +105,21 @@ pub fn decide(model: Model, pair: Pair, findings: [Finding]) -> Decision {
   }
 
   score = evidence.sum(item => item.weight)
+  prove evidence.map(item => item.weight) == added
+  prove score == added.sum()
   var decision = Decision { pair, verdict: model.thresholds.verdict(score), score, evidence }
   if decision.verdict == :match
       and model.strict.first_where(field => findings[field] == :different) is some(field) {
+    prove every earlier in 0..field {
+      not (model.strict.has(earlier) and findings[earlier] == :different)
+    }
+
     hold_back(edit decision, field, model.thresholds)
+    prove differs_strictly(model, decision, field)
+    prove every i in 0..findings.size { lowers_score(model, decision, i) == (i == field) }
   }
+
+  prove worths_alone(model, decision.evidence) == worths
 
   decision
 }
@@ -113,6 +127,21 @@ pub fn decide(model: Model, pair: Pair, findings: [Finding]) -> Decision {
 // Changing only the verdict would let this pair outscore a match. So the field takes off just
 // enough to bring the score under the threshold, and the evidence still adds up.
 fn hold_back(edit decision: Decision, field: Int, thresholds: Thresholds) {
+  spec before = old decision
+  claim decision.pair == before.pair, decision.is_held_back
+  claim decision.score == thresholds.match_from - 0.01
+  claim decision.verdict == thresholds.verdict(decision.score)
+
+  spec lost = before.score - (thresholds.match_from - 0.01)
+  claim decision.evidence.size == before.evidence.size
+  claim every i, item in before.evidence {
+    decision.evidence[i].finding == item.finding
+      and decision.evidence[i].weight == if i == field { item.weight - lost } else { item.weight }
+  }
+
+  claim decision.evidence.sum(item => item.weight)
+    == before.evidence.sum(item => item.weight) - lost
+
   score = thresholds.match_from - 0.01
   decision.evidence[field].weight -= decision.score - score
   decision.score = score
@@ -136,10 +165,45 @@ fn cover(edit evidence: [Evidence], group: Group, best: Int) {
 pub spec fn follows(model: Model, decision: Decision) -> Bool {
   decision.evidence.size == model.fields.size
     and groups.are_valid(model.groups, model.fields.size)
-    and decision.evidence.map(item => item.weight)
-      == groups.added(model.groups, worths_alone(model, decision.evidence))
+    and follows_from(
+      model,
+      decision,
+      groups.added(model.groups, worths_alone(model, decision.evidence)),
+    )
     and decision.score == decision.evidence.sum(item => item.weight)
     and decision.verdict == model.thresholds.verdict(decision.score)
+}
+
+// `usual` has what each field would add if none were strict.
+pub spec fn follows_from(model: Model, decision: Decision, usual: [Bits]) -> Bool {
+  require usual.size == decision.evidence.size
+
+  match_from = model.thresholds.match_from
+  differs = any field in 0..usual.size { differs_strictly(model, decision, field) }
+  decision.is_held_back == (usual.sum() >= match_from and differs)
+    and decision.score == (if decision.is_held_back { match_from - 0.01 } else { usual.sum() })
+    and every field, item in decision.evidence {
+      if lowers_score(model, decision, field) {
+        item.weight < usual[field]
+      } else {
+        item.weight == usual[field]
+      }
+    }
+}
+
+pub spec fn differs_strictly(model: Model, decision: Decision, field: Int) -> Bool {
+  require 0 <= field < decision.evidence.size
+
+  model.strict.has(field) and decision.evidence[field].finding == :different
+}
+
+// Whether the pair is held back, and this is the first of the strict fields that it differs on.
+pub spec fn lowers_score(model: Model, decision: Decision, field: Int) -> Bool {
+  require 0 <= field < decision.evidence.size
+
+  decision.is_held_back
+    and differs_strictly(model, decision, field)
+    and every earlier in 0..field { not differs_strictly(model, decision, earlier) }
 }
 
 pub spec fn worths_alone(model: Model, evidence: [Evidence]) -> [Bits] {
