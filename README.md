@@ -65,10 +65,11 @@ demo/main.stet is a fuller start, with two CSV files of different shapes and a c
 | `Linker.new(left, right, candidates)` | Takes two lists, whose types may differ. A repeated pair is kept once. It fails if a pair is outside the lists. |
 | `compare(name, of_left, of_right, grade)` | Adds a field. The first two functions return a record's value, or none if it's missing. `grade` returns `:equal`, `:close`, `:different` or `:missing`. A value has to be usable as a Map's key, so use a Decimal and not a float. |
 | `group(names)` | Declares that some fields [go together](#fields-that-go-together). It fails, and changes nothing, with `:too_few_names` if there are fewer than two, then with `:no_such_field` if one hasn't been compared, and then with `:already_grouped` if one is given twice or is in another group. The last two hold the first name at fault. |
+| `mark_strict(name)` | Makes a field [strict](#keeping-twins-apart). It fails with `:no_such_field`, and changes nothing, if the field hasn't been compared. Marking one again is harmless. |
 | `link(options)` | Learns the weights and decides every pair. It fails if there are no fields, if the weights don't settle, if there are too many matches, or if it seems that [the candidates' key wasn't compared](#if-the-key-isnt-compared). |
-| `linked.decisions` | Each candidate's `pair`, `verdict`, `score` and `evidence`, which has a `finding` for each field, and the `weight` that it added. |
-| `linked.model` | The `fields`, each with its `weights` and its rates `among_matches` and `by_chance`. It also has the `thresholds`, the `prior` and `probability(score)`. Its `groups` are in the order declared, and each lists its fields' positions in the order compared. |
-| `linked.model.worth_alone(decision, field)` | What the field at that position would add to the pair's score if no other covered it. |
+| `linked.decisions` | Each candidate's `pair`, `verdict`, `is_held_back`, `score` and `evidence`, which has a `finding` for each field, and the `weight` that it added. |
+| `linked.model` | The `fields`, each with its `weights` and its rates `among_matches` and `by_chance`. It also has the `thresholds`, the `prior` and `probability(score)`. Its `groups` are in the order declared, and each lists its fields' positions in the order compared. So does `strict`, for the strict fields. |
+| `linked.model.worth_alone(decision, field)` | What the field at that position would add to the pair's score if no other covered it, and it weren't strict. |
 | `linked.model.covered_by(decision, field)` | The position of the field that counted instead, or none if it isn't covered. |
 | `linked.with_verdict(verdict)` | The decisions with one verdict, best first. |
 | `linked.weight_table()`, `linked.explain(decision)` | The weights, or one pair's evidence, as text. |
@@ -78,16 +79,16 @@ demo/main.stet is a fuller start, with two CSV files of different shapes and a c
 | `match_from` | 0.95 | The probability from which a pair is a match |
 | `review_from` | 0.05 | The probability from which it goes to review, which can't be above `match_from` |
 | `max_rounds` | 10,000 | How many times the rates may be estimated |
-| `max_matches` | The number of records in both lists | Raise it if both lists are full of duplicates |
+| `max_matches` | The number of records in both lists | Raise it if both lists are full of duplicates. Pairs that are held back don't count |
 | `check_equal_pairs` | true | Whether `link` may fail with `:equal_pairs_rejected` |
 
 ## How it scores
 
-A grade's weight is log2(m / u) bits, where m is how often it occurs among matches, and u is how often among all other pairs of the two lists. Expectation-maximization estimates both. An `equal` then gains or loses by how many records share its value. A `close` can only lose, since a rare value may still be close to many. That gives a field's *worth alone*, which is its weight in a pair's evidence unless another field of its group covers it. A pair's score is the sum of its fields' weights.
+A grade's weight is log2(m / u) bits, where m is how often it occurs among matches, and u is how often among all other pairs of the two lists. Expectation-maximization estimates both. An `equal` then gains or loses by how many records share its value. A `close` can only lose, since a rare value may still be close to many. That gives a field's *worth alone*, which is its weight in a pair's evidence unless another field of its group covers it, or it holds the pair back. A pair's score is the sum of its fields' weights.
 
 To see what happens by chance, `compare` also grades up to 200,000 pairs that aren't candidates, which its `sample_size` argument changes. So you can pick candidates by the same fields that you compare. The sample's seed is fixed, so the same input always gives the same result.
 
-Two lists of 500,000 records, with 4.2 million candidates and five cheap comparisons, took about 2 seconds and 1.1 GB (trials/bench.stet). A group adds little to either.
+Two lists of 500,000 records, with 4.2 million candidates and five cheap comparisons, took about 2 seconds and 1.1 GB (trials/bench.stet). A group or a strict field adds little to either.
 
 ## Choosing fields
 
@@ -165,6 +166,71 @@ You may declare several groups, and compare more fields afterwards. The weight t
 - **The package doesn't find groups for you.** Fields that go together and aren't declared can still give false matches with no warning.
 - **A group is cautious, so some true pairs will score lower.** It gets credit for one agreement, and pays for every difference. On made-up lists of 500,000 people in households, 89% of the true pairs among the candidates were matched, 6% went to review and 5% were rejected.
 
+## Keeping twins apart
+
+Twins share a surname, a birth date and a home. That outweighs their different given names, so they match. To have a person look at such pairs first, compare the given name, and then mark it as strict:
+
+```stet
+import records/linkage { Linker, Pair }
+
+data Person { given: Text, surname: Text, born: Int, town: Int }
+
+// Persons 400 to 419 are the twins of persons 0 to 19.
+fn person(id: Int) -> Person {
+  family = id % 400
+  Person {
+    given: "given {id % 41}",
+    surname: "surname {family % 67}",
+    born: family % 307,
+    town: family / 10,
+  }
+}
+
+fn main() {
+  // Persons 100 to 399 are in both lists, so there are 300 true pairs.
+  voters = List.filled_by(400, i => person(i))
+  patients = List.filled_by(320, i => person(100 + i))
+
+  var candidates = List<Pair>()
+  for left, voter in voters {
+    for right, patient in patients {
+      if voter.town == patient.town { candidates.push(Pair { left, right }) }
+    }
+  }
+
+  var linker = Linker.new(voters, patients, candidates)
+  linker.compare("given", a => a.given, b => b.given, linkage.exactly)
+  linker.compare("surname", a => a.surname, b => b.surname, linkage.exactly)
+  linker.compare("born", a => a.born, b => b.born, linkage.exactly)
+  linker.compare("town", a => a.town, b => b.town, linkage.exactly)
+  Console.print("{linker.link().with_verdict(:match).size} matches with no strict field")
+
+  linker.mark_strict("given")
+  linked = linker.link()
+  held = linked.decisions.filter(decision => decision.is_held_back)
+  Console.print("{linked.with_verdict(:match).size} with one, and {held.size} held back, such as:")
+  Console.print(linked.explain(held[0]))
+}
+```
+
+```text
+320 matches with no strict field
+300 with one, and 20 held back, such as:
+given     -7.99  different, so held back
+surname   +6.29  equal, shared by 11 records
+born      +9.11  equal, shared by 4 records
+town      +5.47  equal, shared by 20 records
+score    +12.88  review, 94.974% likely
+```
+
+A pair that would be a match is *held back* if any strict field is `different`. It goes to review instead, or is a nonmatch if the two thresholds are equal. `close` and `missing` hold nothing back, and a pair that wouldn't have matched isn't held back. What's learned stays the same, and so does every other pair's decision.
+
+You may mark several fields, in a group or not. The weight table's last line lists them, as in `strict: given, middle`.
+
+- **A true pair whose name has changed is held back too,** and so is one with a typo that you grade `different`. On made-up lists of 500,000 people, a strict given name sent 3.5% of the true pairs from match to review. With equal thresholds, they'd be rejected, and only `is_held_back` would tell them from other nonmatches.
+- **Twins still match if a given name is missing, or if their names are `close`.**
+- **A held pair's score is lowered to 0.01 under the match threshold,** since a higher score never gets a worse verdict. The first strict field that differs takes off the extra, so the evidence still adds up, and `worth_alone` gives that field's usual weight. All held pairs therefore have the same score and probability, which don't say how alike the records are.
+
 ## Blanks
 
 A blank is a value that your comparison grades `missing` against every value, itself included, on either side. There may be several. You get the same weights whether you return them as they are or as none, because both are left out of the sample.
@@ -199,7 +265,7 @@ Whenever `link` returns a result (proved.stet):
 - A field adds exactly 0 to the score if either record's value is none, or if your comparison says `missing`. One that's `different` never adds more than 0.
 - Of two pairs that are both `equal` on a field, or both `close`, the one whose values fewer records hold has at least as large a worth alone for it.
 - Of two pairs with the same grade on every field, one whose agreeing values are all at least as rare never scores lower.
-- A pair's evidence adds up to its score exactly, with groups or without.
+- A pair's evidence adds up to its score exactly, with groups and strict fields or without.
 - Two records are only a match if your comparisons call them `equal` or `close` on at least one field.
 
 Of groups, in any result (proved.stet):
@@ -207,7 +273,14 @@ Of groups, in any result (proved.stet):
 - The model's groups have just the fields that you named, and are in the order declared.
 - At most one of a group's fields adds more than 0. A group never adds more than its best field is worth alone, or 0 if that's larger.
 - A field is only ever covered by one in its own group that's worth at least as much, and that counts in full. Neither of the two is missing.
-- A covered field adds 0, and any other adds just its worth alone.
+- A covered field adds 0. Any other adds just its worth alone, except that in a pair that's held back, the first strict field that differs adds less.
+
+Of strict fields, in any result (proved.stet):
+
+- The model's strict fields are just those that you marked.
+- Two records that your comparison calls `different` on a strict field are never a match.
+- A pair is held back just when it's `different` on a strict field, and is a match in the result that you'd get with no strict field. It then scores 0.01 under the match threshold, and goes to review, or is a nonmatch if the model's two thresholds are equal.
+- Any other pair has the same score, evidence and verdict as in that result, and the rest of the model is the same too.
 
 Of `check_equal_pairs` (proved.stet):
 
@@ -218,15 +291,17 @@ Of the calls themselves (linkage.stet):
 
 - `Linker.new` fails just when a pair is outside the lists. `compare` fails just when its name has been used, and then changes nothing.
 - `group` fails just for its three problems, in their order and with the first name at fault, and then changes nothing.
+- `mark_strict` fails just when its name hasn't been compared, and then changes nothing. Otherwise it marks that field and no other.
 - `link` fails with `:no_fields` just when there are none, and never returns more matches than `max_matches` allows.
 - `with_verdict` lists all the decisions with that verdict and no others, with the highest score first.
 
-**Where the proofs stop.** Stet proves generic code for the types that it's given. The first three lists are proved for records whose fields are whole numbers, with any groups, any sample size, any options, and any comparison that has no effects and always gives the same grade for the same values. In the first, the groups are declared after all the fields are compared. The proofs say nothing about a call that panics.
+**Where the proofs stop.** Stet proves generic code for the types that it's given. The first four lists are proved for records whose fields are whole numbers, with any groups, any strict fields, any sample size, any options, and any comparison that has no effects and always gives the same grade for the same values. Where a rule speaks of your comparisons or the names that you gave, all the fields are compared first, then the groups are declared, and then the strict fields are marked. The proofs say nothing about a call that panics.
 
 ## What's only tested
 
 - **How good the weights are.** The proofs would hold if every weight were 0. The tests recover known rates from generated data, and check the rates, weights and verdicts for small generated lists against a slow, plain model (tests/plain_model.tests). They also check, on generated catalogs, that no field makes chance pairs look like matches on average (tests/evidence.tests). On made-up lists of 1,000 and of 500,000 people, at least 99% of the matches have to be true, and 95% of the true pairs among the candidates have to be matched. For people in households, with a group, those are 99% and 85%, on lists of 20,000 and of 500,000. It hasn't been tried on real labeled data.
 - **That groups apply while the weights are learned,** against the same plain model.
+- **That pairs that are held back don't count toward `max_matches`,** and that marking a field never turns a result into a failure (tests/strict.tests, tests/plain_model.tests).
 - **The sample of other pairs:** that it's as large as `sample_size` allows, reaches all of both lists evenly, leaves out the candidates, and is the same each time.
 - **That blanks give the same result as none,** on generated lists and sample sizes (tests/blanks.tests).
 - **That the thresholds stand for the probabilities in `Options`.**

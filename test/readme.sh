@@ -11,7 +11,7 @@ block() {
 }
 
 mkdir -p tmp
-for number in 1 2; do
+for number in 1 2 3; do
   block stet $number | sed 's|records/linkage|linkage|' > tmp/readme.stet
   printed=$(stet run tmp/readme.stet)
   [ -n "$printed" ] && [ "$printed" = "$(block text $number)" ] && continue
