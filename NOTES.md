@@ -34,4 +34,4 @@
 - While the weights are learned, a group's fields cover each other by grade alone, with no rarity or rounding. A covered field's grade still counts toward its own rates.
 - A covered field still agrees, for the three conditions of `check_equal_pairs`.
 - When a group is declared, a name that's given twice is at fault from its first place. So given, street, given fails on "given", even if street is already in a group.
-- Whether a pair that's held back goes to review depends on the two thresholds as rounded scores, and not on the two probabilities. Probabilities that round to the same score leave no room for a review.
+- Whether a pair that's held back goes to review depends on the two thresholds as rounded scores, and not on the two probabilities. Probabilities that round to the same score leave no room for a review. Equal ones do leave room if the match threshold had to be raised above 0.

@@ -113,6 +113,14 @@ test "with equal thresholds, a pair that's held back is a nonmatch" {
   expect families.held_back(linked) == twins
 }
 
+test "equal probabilities still leave room for a review if the match threshold is raised above 0" {
+  linked = families.linked_with(["given"], Options { review_from: 0.0001, match_from: 0.0001 })
+  expect linked.model.thresholds.review_from < 0 and linked.model.thresholds.match_from == 0.01
+
+  held = families.decision(linked, 0, 400)
+  expect held.is_held_back and held.verdict == :review and held.score == 0
+}
+
 test "twins that would only go to review aren't held back" {
   options = Options { match_from: 0.999 }
   (usual, strict) = (families.linked_with([], options), families.linked_with(["given"], options))
