@@ -257,13 +257,15 @@ The problem holds an `EqualPairs`, with the `count` of candidates that are equal
 
 ## What's proved
 
+These rules are about how pairs are scored and sorted. None of them says that a verdict is right, which is [only tested](#whats-only-tested).
+
 Whenever `link` returns a result (proved.stet):
 
 - Every candidate pair has exactly one verdict, and no other pair has one.
 - A higher score never has a worse verdict.
 - A pair's evidence for a field is what your comparison says of that pair's own two values, the left one first. An agreement shows the true number of records, in both lists, that hold either value.
 - A field adds exactly 0 to the score if either record's value is none, or if your comparison says `missing`. One that's `different` never adds more than 0.
-- Of two pairs that are both `equal` on a field, or both `close`, the one whose values fewer records hold has at least as large a worth alone for it.
+- Of two pairs that are both `equal` on a field, or both `close`, the one with the rarer values gets at least as much from that field, before any group is applied.
 - Of two pairs with the same grade on every field, one whose agreeing values are all at least as rare never scores lower.
 - A pair's evidence adds up to its score exactly, with groups and strict fields or without.
 - Two records are only a match if your comparisons call them `equal` or `close` on at least one field.
@@ -279,12 +281,12 @@ Of strict fields, in any result (proved.stet):
 
 - The model's strict fields are just those that you marked.
 - Two records that your comparison calls `different` on a strict field are never a match.
-- A pair is held back just when it's `different` on a strict field, and is a match in the result that you'd get with no strict field. It then scores 0.01 under the match threshold, and goes to review, or is a nonmatch if the model's two thresholds are equal.
-- Any other pair has the same score, evidence and verdict as in that result, and the rest of the model is the same too.
+- A pair is held back just when it's `different` on a strict field, and would otherwise score enough to match. It then scores 0.01 under the match threshold, and goes to review, or is a nonmatch if the model's two thresholds are equal.
+- If `link` also returns a result with no strict field, then every pair that isn't held back has the same score, evidence and verdict in both, and what's learned is the same. Without a strict field it may fail instead: held pairs don't count toward `max_matches`, so marking one can hide `:too_many_matches`, which is the warning that two fields may say the same thing.
 
 Of `check_equal_pairs` (proved.stet):
 
-- With it on, `link` fails with `:equal_pairs_rejected` just when the result that you'd get with it off meets the three conditions, and the two counts are that result's.
+- With it on, `link` fails with `:equal_pairs_rejected` just when the result that you'd get with it off meets [the three conditions](#if-the-key-isnt-compared), and the two counts are that result's.
 - Any other result or failure is exactly the same with it on or off. With it off, you never get that refusal.
 
 Of the calls themselves (linkage.stet):
@@ -295,11 +297,11 @@ Of the calls themselves (linkage.stet):
 - `link` fails with `:no_fields` just when there are none, and never returns more matches than `max_matches` allows.
 - `with_verdict` lists all the decisions with that verdict and no others, with the highest score first.
 
-**Where the proofs stop.** Stet proves generic code for the types that it's given. The first four lists are proved for records whose fields are whole numbers, with any groups, any strict fields, any sample size, any options, and any comparison that has no effects and always gives the same grade for the same values. Where a rule speaks of your comparisons or the names that you gave, all the fields are compared first, then the groups are declared, and then the strict fields are marked. The proofs say nothing about a call that panics.
+**Where the proofs stop.** The rules in proved.stet are proved for fields whose values are whole numbers. Other values, such as texts, run through the same code, but are only tested. Those rules hold with any groups, strict fields, sample size and options, and with any comparison that has no effects and always gives the same grade for the same values. A rule that mentions your comparisons, or the fields that you named or marked, is proved for one order of calls: every `compare`, then every `group`, then every `mark_strict`. The proofs say nothing about a call that panics.
 
 ## What's only tested
 
-- **How good the weights are.** The proofs would hold if every weight were 0. The tests recover known rates from generated data, and check the rates, weights and verdicts for small generated lists against a slow, plain model (tests/plain_model.tests). They also check, on generated catalogs, that no field makes chance pairs look like matches on average (tests/evidence.tests). On made-up lists of 1,000 and of 500,000 people, at least 99% of the matches have to be true, and 95% of the true pairs among the candidates have to be matched. For people in households, with a group, those are 99% and 85%, on lists of 20,000 and of 500,000. It hasn't been tried on real labeled data.
+- **How good the weights are.** The proofs would hold if every weight were 0. The tests recover known rates from generated data, and check the rates, weights and verdicts for small generated lists against a slow, plain model (tests/plain_model.tests). They also check, on generated catalogs, that no field makes chance pairs look like matches on average (tests/evidence.tests). On made-up lists of 1,000 and of 500,000 people, at least 99% of the matches have to be true, and 95% of the true pairs among the candidates have to be matched. For people in households, with a group, those are 99% and 85%, on lists of 20,000 and of 500,000. It hasn't been tried on real labeled data. REVIEWS.md has two cases that go wrong with no warning: in long lists, even identical records can all be rejected, and many copies of one record can make unrelated people match.
 - **That groups apply while the weights are learned,** against the same plain model.
 - **That pairs that are held back don't count toward `max_matches`,** and that marking a field never turns a result into a failure (tests/strict.tests, tests/plain_model.tests).
 - **The sample of other pairs:** that it's as large as `sample_size` allows, reaches all of both lists evenly, leaves out the candidates, and is the same each time.
