@@ -44,3 +44,50 @@ Each of these is documented or was asked for, but could hurt a user.
 4. **Raising `sample_size` doesn't always cure codes from different schemes.** Link persons 0 to 19,999 with their own copy, by code `i`, year `i % 83` and region `i % 9`, with only the true pairs as candidates. Two codes are `missing` unless they have the same `i % 2000`. All 20,000 were rejected, even with a sample of every pair. With 500 schemes, all went to review, and a sample of every pair did cure it.
 5. **Held pairs can't be ranked by their scores,** which is NOTES.md's open question. With 100 twins among 5,000 people, 74 true pairs and 90 false ones were held back, all as "94.974% likely". Five pairs of twins still matched.
 6. **Lists with nobody in common can get a few false matches, even with independent fields.** That happened in 10 of 60 runs with three or four fields, with 1 to 5 matches each. One run with 100,000 a side also sent 9,944 pairs to review.
+
+## 2027-01-07, second review, at 02d2a90
+
+Two more bugs were found, numbered on from those above. Both reject every true pair with no warning. Unlike bug 1, they don't need long lists, and a sample of every pair doesn't cure them. Below, every comparison is `linkage.exactly`, and the options and `sample_size` are the defaults, unless it says otherwise.
+
+**Tried,** where the first review didn't look: swapping and shuffling the lists, joining two searches, linking a list with itself to find duplicates, a local list against a national one, a default value that fills much of a field, and times that are `close` within a tolerance and come in bursts. None of those went badly wrong. Also a key that many records lack, blank records, fields that hardly vary or are never filled in together, and 400 random setups with `close` grades, most of them with a group. Nothing panicked, and the weights always settled. The slowest run took 53 s, for 4 million candidates with 15 fields, most of them weak, and nobody in common.
+
+### Bug 3: records that lack the candidates' key get other people's matches rejected
+
+**Input.** With `random.new(1)`, draw 38,000 people. For each, draw postcode `below(5000)`, sex `below(2)` and year `below(80)`, in that order. Person `i`'s postcode is then none unless `i % 10 == 0`. The left list is persons 0 to 19,999, and the right is 18,000 to 37,999. The candidates are the 1,019 pairs that share a postcode, of which 200 are true. All three fields are compared.
+
+**Right answer.** Nearly all of the 200 match, and none is rejected. Each is equal on every field, which only about 5 of the other 819 would be by chance. The input follows README.md's advice: three independent fields, the key among them, and none for a blank. A record with no postcode is in no candidate pair, and it's a fair draw from the same people, so it's no evidence against anyone else's pair. If those records are dropped from both lists first, the candidates are the same 1,019 pairs of people. Then 189 of the true pairs match, the other 11 go to review, and there's no false match.
+
+**What it did.** `link` succeeded, with 1,019 nonmatches and nothing for review. This is person 18,000 against their own record, which is "+20.42, match, 98.747% likely" once the other records are dropped:
+
+    postcode  +12.42  equal, shared by 2 records
+    sex        +0.66  equal, shared by 20111 records
+    year       +5.97  equal, shared by 495 records
+    score     +19.05  nonmatch, 0.000% likely
+
+Seeds 2 and 3 also reject all 200, and so does a `sample_size` of 400,000,000. It shows in these cases too:
+
+- With a postcode for every fourth person, all 500 true pairs are rejected. With the other records dropped, none is.
+- With stronger fields, postcode `below(500)` and surname `below(300)` in place of sex, all 200 go to review. With the other records dropped, all 200 match.
+- Records that are blank on every field do the same. Two lists of 2,000, with 1,000 in common and fields of 1,000, 80 and 2 values, had 964 true matches. Adding 18,000 blank records to each list got all 1,000 true pairs rejected.
+
+### Bug 4: a short list is rejected against its own copy, despite three fields and unique emails
+
+**Input.** Link persons 0 to 199 with their own copy. Person `i` has email `i`. They all have the same country except person 199, and the same currency except person 198. All three fields are compared, and the candidates are the 200 pairs that share an email.
+
+**Right answer.** 200 matches, or at the least 200 reviews. Every pair is equal on every field, and no other record has its email. If nobody has another country or currency, all 200 go to review at 49%. If three people have each, all 200 match. So one of each shouldn't reject everyone. linkage.tests has a test that "a record with a unique code is never a nonmatch for its own copy, whatever else is compared".
+
+**What it did.** `link` succeeded, with 200 nonmatches:
+
+    email     +7.32  equal, shared by 2 records
+    country    0.00  equal, shared by 398 records
+    currency   0.00  equal, shared by 398 records
+    score     +7.32  nonmatch, 0.006% likely
+
+Every pair is also a nonmatch in these cases:
+
+- 2,000 people, of whom one, two or three have another country, and as many another currency.
+- 300 people against their own copy, who each have just one of an email, a phone and a card number. Person `i` has the value `i` in field `i % 3`, and none in the other two, and the candidates are the 300 true pairs. If the same values are compared as one field, all 300 go to review.
+
+### A gap for the owner to decide
+
+7. **Two fields can be far worse than one.** README.md says that with two "matches may be missed", but they can all be rejected, with nothing left for review. Link 2,000 people with their own copy by a unique email and a country, with the true pairs as candidates. If they all share the country, all 2,000 go to review. If one lives abroad, all 2,000 are rejected. A group and one other field count as two, so declaring a group can lead here. In 24 of the 400 random setups, every true pair was rejected, out of at least 29, and 20 of those had just one field outside the group.
