@@ -15,3 +15,19 @@ test "strangers who happen to share a rare code don't match" {
   lists = searched(everyone[..100_000], everyone[100_000..], [0])
   expect lists.candidates.size == 972 and lists.link().with_verdict(:match).is_empty()
 }
+
+type ListSize = Size where 200 <= it <= 3000
+type Shared = Size where 20 <= it <= 200
+type SampleSize = Size where 100 <= it <= 2000
+
+// A small sample does to short lists what the default one does to long ones.
+test "people with a unique email match, however small a part of the pairs the sample is" (
+  size: ListSize,
+  shared: Shared,
+  sample_size: SampleSize,
+) {
+  everyone = people(2 * size - shared, i => [i, i % 2, i % 83])
+  lists = searched(everyone[..size], everyone[size - shared..], [0])
+  linked = lists.compared(sample_size).link()
+  expect lists.tally(linked, :match) == Tally { true_pairs: shared, others: 0 }
+}
