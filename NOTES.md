@@ -29,6 +29,7 @@
 - If fewer than two fields give more than one grade besides `missing`, no pair is a match, whatever `match_from` is. A group is one field here, which counts if any member does. The number of matches is then taken to be half the shorter list, or half the candidates if they're fewer, and that decides who goes to review.
 - A grade that a field's comparison never gave has rates of 0 and a weight of 0.
 - A few imaginary pairs are added to every count, so no weight is infinite, and short lists get cautious weights.
+- The imaginary chance pairs are scaled up like the sample. For `equal`, that goes only by the share of the `equal` candidates whose values are unlike.
 - Where two unlike values are graded `equal` or `close`, the records that hold either one count toward how common they are.
 - With no candidates, `link` succeeds and returns no decisions.
 - While the weights are learned, a group's fields cover each other by grade alone, with no rarity or rounding. A covered field's grade still counts toward its own rates.

@@ -86,7 +86,9 @@ demo/main.stet is a fuller start, with two CSV files of different shapes and a c
 
 A grade's weight is log2(m / u) bits, where m is how often it occurs among matches, and u is how often among all other pairs of the two lists. Expectation-maximization estimates both. An `equal` then gains or loses by how many records share its value. A `close` can only lose, since a rare value may still be close to many. That gives a field's *worth alone*, which is its weight in a pair's evidence unless another field of its group covers it, or it holds the pair back. A pair's score is the sum of its fields' weights.
 
-To see what happens by chance, `compare` also grades up to 200,000 pairs that aren't candidates, which its `sample_size` argument changes. So you can pick candidates by the same fields that you compare. The sample's seed is fixed, so the same input always gives the same result.
+What happens by chance is learned from the pairs that aren't candidates too, so you can pick candidates by the same fields that you compare. Those with the same value are counted exactly. For those with unlike values, `compare` grades a sample of up to 200,000 pairs, which its `sample_size` argument changes. The sample's seed is fixed, so the same input always gives the same result.
+
+An agreement between unlike values, such as a `close`, is never thought rarer than half a pair in that sample. So in long lists, an email with a typo is worth far less than the same email, unless you raise `sample_size`.
 
 Two lists of 500,000 records, with 4.2 million candidates and five cheap comparisons, took about 2 seconds and 1.1 GB (trials/bench.stet). A group or a strict field adds little to either.
 
@@ -301,7 +303,7 @@ Of the calls themselves (linkage.stet):
 
 ## What's only tested
 
-- **How good the weights are.** The proofs would hold if every weight were 0. The tests recover known rates from generated data, and check the rates, weights and verdicts for small generated lists against a slow, plain model (tests/plain_model.tests). They also check, on generated catalogs, that no field makes chance pairs look like matches on average (tests/evidence.tests). On made-up lists of 1,000 and of 500,000 people, at least 99% of the matches have to be true, and 95% of the true pairs among the candidates have to be matched. For people in households, with a group, those are 99% and 85%, on lists of 20,000 and of 500,000. It hasn't been tried on real labeled data. REVIEWS.md has two cases that go wrong with no warning: in long lists, even identical records can all be rejected, and many copies of one record can make unrelated people match.
+- **How good the weights are.** The proofs would hold if every weight were 0. The tests recover known rates from generated data, and check the rates, weights and verdicts for small generated lists against a slow, plain model (tests/plain_model.tests). They also check, on generated catalogs, that no field makes chance pairs look like matches on average (tests/evidence.tests). On made-up lists of 1,000 and of 500,000 people, at least 99% of the matches have to be true, and 95% of the true pairs among the candidates have to be matched. For people in households, with a group, those are 99% and 85%, on lists of 20,000 and of 500,000. It hasn't been tried on real labeled data. REVIEWS.md has cases that go wrong with no warning, such as that many copies of one record can make unrelated people match.
 - **That groups apply while the weights are learned,** against the same plain model.
 - **That pairs that are held back don't count toward `max_matches`,** and that marking a field never turns a result into a failure (tests/strict.tests, tests/plain_model.tests).
 - **The sample of other pairs:** that it's as large as `sample_size` allows, reaches all of both lists evenly, leaves out the candidates, and is the same each time.

@@ -8,6 +8,7 @@
 pub module
 
 import ./src/bits
+import ./src/census
 import ./src/comparing { Column }
 import ./src/decisions
 import ./src/grades
@@ -345,7 +346,7 @@ pub fn Linker.link(self, options: Options = Options {}) -> Linkage fails Problem
   claim if succeeds and options.check_equal_pairs { not @calls_for_refusal(result.decisions) }
 
   if @columns.is_empty() { fail :no_fields }
-  model = Model { ..learn(@columns, @groups, @left.size, @right.size, options), strict: @strict }
+  model = Model { ..learn(@columns, @candidates, @groups, options), strict: @strict }
   decided = @decide_all(model)
 
   // The model takes fields to be independent unless they're a group. Given both a postcode and a
@@ -431,21 +432,20 @@ spec fn count_equal_but_rejected(decided: [Decision]) -> Int {
   })
 }
 
-fn learn(
-  columns: [Column],
-  declared: [Group],
-  left_size: Size,
-  right_size: Size,
-  options: Options,
-) -> Model fails Problem {
+fn learn(columns: [Column], candidates: Set<Pair>, declared: [Group], options: Options) -> Model
+    fails Problem {
   claim if fails { fails :not_settled(_) }
   claim if succeeds { result.groups == declared }
   claim if succeeds {
     result.fields.map(field => field.name) == columns.map(column => column.name)
   }
 
-  estimate = learning.estimate(columns, left_size, right_size, options.max_rounds, declared)
-    else fail :not_settled(options.max_rounds)
+  estimate = learning.estimate(
+    columns,
+    census.of(columns, candidates),
+    options.max_rounds,
+    declared,
+  ) else fail :not_settled(options.max_rounds)
   fields = List.filled_by(columns.size, i => {
     weights.learn(columns[i], estimate.rates[i], estimate.probabilities)
   })

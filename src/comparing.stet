@@ -9,12 +9,16 @@ pub data Pair { left: Int, right: Int }
 pub data Column {
   name: Text,
   findings: List<Finding>,  // There's one for each candidate, in order.
-  others: Sample,
+
+  // Each record's value, as its place among the distinct values. It's none for a blank too.
+  left: List<u32?> = [],
+  right: List<u32?> = [],
+  own_grades: List<Grade> = [],  // Each distinct value's grade against itself.
+  sample: Sample = Sample {},
 }
 
-// The grades of the pairs that aren't candidates. Each one that was graded stands for `scale`
-// pairs.
-pub data Sample { counts: Counts, scale: F64 }
+// The sampled pairs whose two values are unlike. `size` includes those that were `missing`.
+pub data Sample { counts: Counts = grades.no_counts, size: Size = 0 }
 
 // `left` and `right` have the field's value for each record.
 pub fn compare<Value: Key + Copy + Owned>(
@@ -44,8 +48,20 @@ pub fn compare<Value: Key + Copy + Owned>(
   }
 
   findings = candidates.keys().map(pair => find(left[pair.left], right[pair.right], holders, grade))
-  others = sample_others(left, right, holders.keys(), candidates, sample_size, grade)
-  Column { name, findings, others }
+  own_grades = holders.map((value, _) => grade(value, value))
+  var column = Column {
+    name,
+    findings,
+    left: numbered(left, right, holders, own_grades, grade),
+    right: numbered(right, left, holders, own_grades, (b, a) => grade(a, b)),
+    own_grades,
+  }
+
+  column.sample = sample_others(column, candidates, sample_size, (a, b) => {
+    grade(holders.key_at(a), holders.key_at(b))
+  })
+
+  column
 }
 
 // Whether a finding is the grade of the pair's own two values, the left one first, along with the
@@ -125,64 +141,74 @@ fn holders_of_either<Value: Key + Copy + Owned>(
   if a == b { holders[a] } else { holders[a] + holders[b] }
 }
 
-// Only records that have the field are drawn, so a sparse field gets as large a sample as any.
-// `distinct` has each value of the two lists once.
-fn sample_others<Value: Key + Copy + Owned>(
-  left: [Value?],
-  right: [Value?],
-  distinct: [Value],
-  candidates: Set<Pair>,
-  sample_size: Size,
-  grade: fn(Value, Value) -> Grade,
-) -> Sample {
-  suspects = Set.of(distinct.filter(value => grade(value, value) == :missing))
-  left_has = has_field(left, right, suspects, grade)
-  right_has = has_field(right, left, suspects, (b, a) => grade(a, b))
-
-  (lefts, rights) = (present(left_has), present(right_has))
-  other_count = i128(lefts.size) * rights.size
-    - candidates.count(pair => left_has[pair.left] and right_has[pair.right])
-
-  var counts = grades.no_counts
-  scale = visit_sample(lefts, rights, candidates, other_count, sample_size, pair => {
-    a = left[pair.left] else panic("the left record has the field")
-    b = right[pair.right] else panic("the right record has the field")
-    grades.add(edit counts, grade(a, b), 1.0)
-  })
-
-  Sample { counts, scale }
-}
-
-// Says of each record whether it has a value that isn't a blank. `suspects` are the values that are
-// missing against themselves. That alone doesn't make a blank: two initials may say nothing, though
+// Returns the place of each record's value in `holders`, or none if it has no value or a blank. A
+// value that's missing against itself isn't always a blank: two initials may say nothing, though
 // an initial is close to a name. So each is also graded against one ordinary value of the other
 // list. Trying them all would take quadratic time where each record has its own placeholder.
-fn has_field<Value: Key + Copy + Owned>(
+fn numbered<Value: Key + Copy + Owned>(
   values: [Value?],
   other_list: [Value?],
-  suspects: Set<Value>,
+  holders: Map<Value, Int>,
+  own_grades: [Grade],
   grade: fn(Value, Value) -> Grade,
-) -> List<Bool> {
-  ordinary = other_list.first_where(held => held is some(value) and not suspects.has(value))
+) -> List<u32?> {
+  ordinary = other_list.first_where(held => {
+    held is some(value) and own_grades[place_of(value, holders)] != :missing
+  })
+
   values.map(held => {
-    value = held else return false
-    is_blank =
-      suspects.has(value) and ordinary is some(some(other)) and grade(value, other) == :missing
-    not is_blank
+    value = try held
+    place = place_of(value, holders)
+    is_blank = own_grades[place] == :missing
+      and ordinary is some(some(other))
+      and grade(value, other) == :missing
+    if is_blank { none } else { some(u32(place)) }
   })
 }
 
-fn present(has_value: [Bool]) -> List<Int> {
+fn place_of<Value: Key + Copy + Owned>(value: Value, holders: Map<Value, Int>) -> Int {
+  holders.position(value) else panic("every value's holders were counted")
+}
+
+// Only records that have the field are drawn, so a sparse field gets as large a sample as any.
+fn sample_others(
+  column: Column,
+  candidates: Set<Pair>,
+  sample_size: Size,
+  grade: fn(u32, u32) -> Grade,
+) -> Sample {
+  (lefts, rights) = (present(column.left), present(column.right))
+  other_count = i128(lefts.size) * rights.size - candidates.count(pair => {
+    column.left[pair.left] is not none and column.right[pair.right] is not none
+  })
+
+  var sample = Sample {}
+  visit_sample(lefts, rights, candidates, other_count, sample_size, pair => {
+    a = column.left[pair.left] else panic("the left record has the field")
+    b = column.right[pair.right] else panic("the right record has the field")
+    found = grade(a, b)
+
+    // Pairs with the same value are counted exactly, by the census.
+    if a != b {
+      grades.add(edit sample.counts, found, 1.0)
+      sample.size += 1
+    }
+  })
+
+  sample
+}
+
+fn present(values: [u32?]) -> List<Int> {
   var positions = List<Int>()
-  for position, is_present in has_value {
-    if is_present { positions.push(position) }
+  for position, held in values {
+    if held is not none { positions.push(position) }
   }
 
   positions
 }
 
 // Visits the `other_count` pairs of these records that aren't candidates, or `size` random ones if
-// there are more than that. Returns how many pairs each visit stands for.
+// there are more than that.
 fn visit_sample(
   lefts: [Int],
   rights: [Int],
@@ -190,7 +216,7 @@ fn visit_sample(
   other_count: i128,
   size: Size,
   visit: fn(Pair),
-) -> F64 {
+) {
   if other_count <= size {
     for left in lefts {
       for right in rights {
@@ -198,7 +224,7 @@ fn visit_sample(
       }
     }
 
-    return 1.0
+    return
   }
 
   // The seed is fixed, so that the same input always gets the same verdicts. On average, fewer
@@ -210,6 +236,4 @@ fn visit_sample(
     visit(pair)
     visits += 1
   }
-
-  F64(other_count) / F64(size)
 }

@@ -1,3 +1,6 @@
+import ./census { Others }
+import ./grades { ByGrade }
+
 fn within_one(a: Int, b: Int) -> Grade {
   if a == b { :equal } else if (a - b).abs() == 1 { :close } else { :different }
 }
@@ -5,6 +8,13 @@ fn within_one(a: Int, b: Int) -> Grade {
 fn pairs(positions: [(Int, Int)]) -> Set<Pair> {
   Set.of(positions.map(((left, right)) => Pair { left, right }))
 }
+
+// What the census makes of a column, given the candidates that it was compared with.
+fn Column.others(self, candidates: [(Int, Int)] = []) -> Others {
+  census.of([self], pairs(candidates)).others[0]
+}
+
+fn exact(counts: Counts) -> Others { Others { counts, scales: counts.map(_ => 1.0) } }
 
 test "each candidate is graded, and an agreement says how common its values are" {
   left: List<Int?> = [10, 10, 20, none]
@@ -21,7 +31,7 @@ test "a comparison may call two unlike values equal, or say that they're missing
   expect compare("n", left, right, pairs([(0, 0)]), 9, (_, _) => :equal).findings == [:equal(3)]
 
   unknown = compare("n", left, right, pairs([(0, 0)]), 9, (_, _) => :missing)
-  expect unknown.findings == [:missing] and unknown.others.counts == grades.no_counts
+  expect unknown.findings == [:missing] and unknown.others([(0, 0)]).counts == grades.no_counts
 }
 
 fn one_later(a: Int, b: Int) -> Grade {
@@ -36,25 +46,37 @@ test "a comparison gets the left value first, for a candidate and for any other 
   sample_size = each(2, 3)
   expect compare("year", left, right, pairs([(0, 0)]), sample_size, one_later).findings
     == [:close(4)]
-  expect compare("year", left, right, pairs([]), sample_size, one_later).others.counts
+  expect compare("year", left, right, pairs([]), sample_size, one_later).sample.counts
     == Counts { equal: 0.0, close: F64(sample_size), different: 0.0 }
 }
 
 test "in short lists, every pair that isn't a candidate is counted once" {
   left: List<Int?> = [10, 10, 20, none]
   right: List<Int?> = [10, 11, none]
-  others = compare("year", left, right, pairs([(0, 0)]), 6, within_one).others
-  expect others == Sample { counts: Counts { equal: 1.0, close: 2.0, different: 2.0 }, scale: 1.0 }
+  others = compare("year", left, right, pairs([(0, 0)]), 6, within_one).others([(0, 0)])
+  expect others == exact(Counts { equal: 1.0, close: 2.0, different: 2.0 })
 }
 
 test "in long lists, a sample estimates the counts, even of a field that few records have" {
   // 1,000 records have the field, and 100 of those hold each digit.
   values: List<Int?> =
     List.filled_by(100_000, i => if i % 100 == 0 { some(i / 100 % 10) } else { none })
-  others = compare("digit", values, values, pairs([]), 20_000, within_one).others
-  expect others.scale == 50.0
-  expect (others.counts.equal * others.scale - 100_000.0).abs() < 6_000.0
-  expect (others.counts.close * others.scale - 180_000.0).abs() < 8_000.0
+  others = compare("digit", values, values, pairs([]), 20_000, within_one).others()
+  expect (others.scales.close - 50.0).abs() < 0.5
+  expect others.counts.equal == 100_000.0
+  expect (others.counts.close - 180_000.0).abs() < 8_000.0
+}
+
+test "`equal` rests on the sample only as far as the candidates are equal on unlike values" {
+  values: List<Int?> = List.filled_by(100, i => some(i))
+  (unlike, share) = each((0, 0.0), (1, 0.25), (4, 1.0))
+  candidates = List.filled_by(4, i => (2 * i, if i < unlike { 2 * i + 1 } else { 2 * i }))
+  column = compare("code", values, values, pairs(candidates), 50, (a, b) => {
+    if a / 2 == b / 2 { :equal } else { :different }
+  })
+
+  scales = column.others(candidates).scales
+  expect scales.different > 190.0 and scales.equal == 1.0 + (scales.different - 1.0) * share
 }
 
 // A negative number is a blank. 0 stands for an initial, which says nothing against another. On the
@@ -66,8 +88,8 @@ fn by_name(a: Int, b: Int) -> Grade {
 
 test "a value that's only missing against itself stays in the sample, and a blank doesn't" {
   names: List<Int?> = [-1, 0, 7]
-  expect compare("name", names, names, pairs([]), 4, by_name).others
-    == Sample { counts: Counts { equal: 1.0, close: 1.0, different: 1.0 }, scale: 1.0 }
+  expect compare("name", names, names, pairs([]), 4, by_name).others()
+    == exact(Counts { equal: 1.0, close: 1.0, different: 1.0 })
 }
 
 test "a value that's only missing on one side stays in the sample on the other" {
@@ -77,8 +99,7 @@ test "a value that's only missing on one side stays in the sample on the other" 
     if (if is_missing_on_left { a } else { b }) == 0 { :missing } else { within_one(a, b) }
   })
 
-  expect column.others
-    == Sample { counts: Counts { equal: 1.0, close: 0.0, different: 1.0 }, scale: 1.0 }
+  expect column.others() == exact(Counts { equal: 1.0, close: 0.0, different: 1.0 })
 }
 
 test "a comparison that grades every value missing against itself still gets a sample" {
@@ -89,7 +110,7 @@ test "a comparison that grades every value missing against itself still gets a s
     :different
   })
 
-  expect column.others.counts.different == 2.0
+  expect column.others().counts.different == 2.0
 }
 
 test "where each record has its own placeholder, finding them takes at most two calls a record" {
@@ -100,8 +121,7 @@ test "where each record has its own placeholder, finding them takes at most two 
     by_name(a, b)
   })
 
-  expect column.others
-    == Sample { counts: Counts { equal: 0.0, close: 0.0, different: 100.0 }, scale: 1.0 }
+  expect column.others() == exact(Counts { equal: 0.0, close: 0.0, different: 100.0 })
   expect calls <= 100 + 2 * values.size
 }
 
@@ -112,8 +132,8 @@ test "a random sample reaches every record of both lists, and pairs them evenly"
   lefts = List.filled_by(left_size, i => 2 * i)
   rights = List.filled_by(right_size, i => 3 * i)
   var drawn = List<Pair>()
-  scale = visit_sample(lefts, rights, pairs([]), 400_000, 40_000, pair => drawn.push(pair))
-  expect drawn.size == 40_000 and scale == 10.0
+  visit_sample(lefts, rights, pairs([]), 400_000, 40_000, pair => drawn.push(pair))
+  expect drawn.size == 40_000
   expect Set.of(drawn.map(pair => pair.left)) == Set.of(lefts)
   expect Set.of(drawn.map(pair => pair.right)) == Set.of(rights)
 
@@ -130,10 +150,10 @@ test "a random sample leaves out the candidates, and still estimates the other p
   // The 2,500 pairs that are equal are all candidates, and the other 2,500 differ.
   left: List<Int?> = List.filled_by(100, i => some(i / 50 * 10))
   right: List<Int?> = List.filled(50, some(0))
-  candidates = pairs(List.filled_by(2500, i => (i / 50, i % 50)))
-  others = compare("code", left, right, candidates, 2000, within_one).others
-  expect others.counts.equal == 0.0
-  expect (others.counts.different * others.scale - 2500.0).abs() < 200.0
+  candidates = List.filled_by(2500, i => (i / 50, i % 50))
+  column = compare("code", left, right, pairs(candidates), 2000, within_one)
+  expect column.sample.size == 2000
+  expect column.others(candidates).counts == Counts { equal: 0.0, close: 0.0, different: 2500.0 }
 }
 
 type Few = Int where 0 <= it <= 5
@@ -146,20 +166,33 @@ test "the sample is as large as it may be, and stands for just the pairs that ar
   is_candidate: [Bool; 64],
   sample_size: SampleSize,
 ) {
-  var candidates = Set<Pair>(), other_count = 0
+  var candidates = List<(Int, Int)>(), alike = 0, unlike = 0
   for i, a in left {
     for j, b in right {
       if is_candidate[8 * i + j] {
-        candidates.add(Pair { left: i, right: j })
+        candidates.push((i, j))
       } else if a is not none and b is not none {
-        other_count += 1
+        if a == b { alike += 1 } else { unlike += 1 }
       }
     }
   }
 
-  others = compare("n", left, right, candidates, sample_size, (a, b) => within_one(a, b)).others
-  graded = others.counts.equal + others.counts.close + others.counts.different
-  expect graded == F64(min(sample_size, other_count))
-  expect others.scale
-    == if other_count <= sample_size { 1.0 } else { F64(other_count) / F64(sample_size) }
+  var calls = 0, unlike_calls = 0
+  column = compare("n", left, right, pairs(candidates), sample_size, (a, b) => {
+    calls += 1
+    if a != b { unlike_calls += 1 }
+    within_one(a, b)
+  })
+
+  // The other calls are for the candidates, and for each value against itself.
+  sampled = calls - column.findings.count(each => each != :missing) - column.own_grades.size
+  expect sampled == min(sample_size, alike + unlike)
+
+  unlike_sampled = unlike_calls - column.findings.count(each => each is :close(_) | :different)
+  others = column.others(candidates)
+  expect others.counts.equal == F64(alike)
+  expect others.scales.different == F64(max(unlike, 1)) / F64(max(unlike_sampled, 1))
+  expect (
+    others.counts.close + others.counts.different - F64(unlike_sampled) * others.scales.different
+  ).abs() < 1e-9
 }

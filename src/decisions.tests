@@ -1,4 +1,4 @@
-import ./comparing { Column, Sample }
+import ./comparing { Column }
 import ./grades { ByGrade }
 import ./learning { Rates }
 import ./reports
@@ -12,10 +12,9 @@ fn model_with(declared: [Group]) -> Model {
     by_chance: ByGrade { equal: 0.0625, close: 0.15, different: 0.8 },
   }
 
-  others = Sample { counts: grades.no_counts, scale: 1.0 }
   Model {
     fields: ["a", "b", "c", "d"].map(name => {
-      weights.learn(Column { name, findings: [], others }, rates, [])
+      weights.learn(Column { name, findings: [] }, rates, [])
     }),
     groups: declared,
     prior: 0,

@@ -5,7 +5,8 @@
 // the matches and the chance pairs by that probability. A pair that isn't a candidate is always a
 // chance pair, which keeps the two classes from trading places.
 import ./bits
-import ./comparing { Column, Sample }
+import ./census { Census, Others }
+import ./comparing { Column }
 import ./grades { ByGrade, Counts, Grade }
 import ./groups { Group }
 
@@ -38,8 +39,7 @@ data Pattern { grades: List<Grade>, pairs: F64 = 0.0, probability: F64 = 0.0 }
 // Returns none if the estimate hasn't settled after max_rounds.
 pub fn estimate(
   columns: [Column],
-  left_size: Size,
-  right_size: Size,
+  counted: Census,
   max_rounds: Size,
   declared: [Group] = [],
 ) -> Estimate? {
@@ -48,10 +48,10 @@ pub fn estimate(
   claim if result is some(learned) { learned.rates.size == columns.size }
 
   var (patterns, pattern_of) = find_patterns(columns)
-  pair_count = F64(left_size) * F64(right_size)
+  pair_count = F64(counted.left_size) * F64(counted.right_size)
 
   // The first guess is half as many matches as there could be, if neither list had duplicates.
-  var matches = F64(min(pattern_of.size, min(left_size, right_size))) / 2.0
+  var matches = F64(min(pattern_of.size, min(counted.left_size, counted.right_size))) / 2.0
 
   // One imagined pair keeps the odds from being 0 or infinite. It's split as the first guess is, so
   // that it doesn't move the odds where the data doesn't.
@@ -59,7 +59,7 @@ pub fn estimate(
 
   for round in 1..=max_rounds {
     rates =
-      List.filled_by(columns.size, field => count_rates(patterns, field, columns[field].others))
+      List.filled_by(columns.size, field => count_rates(patterns, field, counted.others[field]))
     prior_odds = (matches + imagined_share) / (pair_count - matches + 1.0 - imagined_share)
     change = update_probabilities(edit patterns, rates, declared, prior_odds)
 
@@ -153,9 +153,9 @@ fn ratio(among_matches: F64, by_chance: F64) -> F64 {
 }
 
 // This is the maximization step, for one field.
-fn count_rates(patterns: [Pattern], field: Int, others: Sample) -> Rates {
+fn count_rates(patterns: [Pattern], field: Int, others: Others) -> Rates {
   var matches = grades.no_counts
-  var chance = others.counts.map(count => count * others.scale)
+  var chance = others.counts
   for pattern in patterns {
     grades.add(edit matches, pattern.grades[field], pattern.pairs * pattern.probability)
     grades.add(edit chance, pattern.grades[field], pattern.pairs * (1.0 - pattern.probability))
@@ -163,7 +163,7 @@ fn count_rates(patterns: [Pattern], field: Int, others: Sample) -> Rates {
 
   // The imagined chance pairs are scaled like the sample, so that a grade is never thought to be
   // rarer than the sample could show.
-  imagined_chance = chance.map(_ => imagined_chance_pairs * others.scale)
+  imagined_chance = others.scales.map(scale => imagined_chance_pairs * scale)
   was_given = matches.zip(chance, (a, b) => a + b > 0.0)
   likeliest_rates(
     with_imagined(matches, imagined_matches, was_given),

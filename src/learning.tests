@@ -1,7 +1,15 @@
 import random
 import ./grades { Finding }
 
-const no_others = Sample { counts: grades.no_counts, scale: 1.0 }
+// Each of these equal and different pairs stands for `scale` pairs.
+fn sampled(equal: F64, different: F64, scale: F64) -> Others {
+  Others {
+    counts: Counts { equal: equal * scale, close: 0.0, different: different * scale },
+    scales: ByGrade { equal: scale, close: scale, different: scale },
+  }
+}
+
+const no_others: Others = sampled(0.0, 0.0, 1.0)
 
 // The true rates of equal, close and different, for each of four fields.
 const true_m = [[0.9, 0.07, 0.03], [0.6, 0.3, 0.1], [0.8, 0.05, 0.15], [0.5, 0.1, 0.4]]
@@ -18,12 +26,17 @@ fn drawn_columns(missing_rate: F64) -> List<Column> {
       choices[rng.weighted(rates) else panic("the rates are positive")]
     })
 
-    Column { name: "field {field}", findings, others: no_others }
+    Column { name: "field {field}", findings }
   })
 }
 
-fn settled(columns: [Column], list_size: Size) -> Estimate {
-  estimate(columns, list_size, list_size, 10_000) else panic("it didn't settle")
+fn estimated(columns: [Column], size: Size, others: Others, max_rounds: Size) -> Estimate? {
+  counted = Census { left_size: size, right_size: size, others: List.filled(columns.size, others) }
+  estimate(columns, counted, max_rounds)
+}
+
+fn settled(columns: [Column], list_size: Size, others: Others = no_others) -> Estimate {
+  estimated(columns, list_size, others, 10_000) else panic("it didn't settle")
 }
 
 fn is_near(rates: ByGrade<F64>, truth: [F64], margin: F64) -> Bool {
@@ -42,35 +55,35 @@ test "the rates that made the data are recovered, even if some of it is missing"
 }
 
 test "an estimate that hasn't settled isn't returned" {
-  expect estimate(drawn_columns(0.0), 200, 200, 3) is none
+  expect estimated(drawn_columns(0.0), 200, no_others, 3) is none
 }
 
 test "the first guess at the number of matches isn't kept when no candidate could be one" {
-  others = Sample { counts: Counts { equal: 10.0, close: 0.0, different: 9980.0 }, scale: 1.0 }
-  column = Column { name: "code", findings: List.filled(10, Finding.different), others }
+  others = sampled(10.0, 9980.0, 1.0)
+  column = Column { name: "code", findings: List.filled(10, Finding.different) }
 
   // The first guess is 5 of the 10,000 pairs.
-  expect settled(List.filled(20, column), 100).prior_odds * 10_000.0 < 0.01
+  expect settled(List.filled(20, column), 100, others).prior_odds * 10_000.0 < 0.01
 }
 
 test "the pairs that aren't candidates count as chance pairs" {
-  others = Sample { counts: Counts { equal: 100.0, close: 0.0, different: 9900.0 }, scale: 100.0 }
-  column = Column { name: "code", findings: List.filled(500, Finding.equal(2)), others }
-  learned = settled([column, column, column], 1000)
+  others = sampled(100.0, 9900.0, 100.0)
+  column = Column { name: "code", findings: List.filled(500, Finding.equal(2)) }
+  learned = settled([column, column, column], 1000, others)
   expect is_near(learned.rates[0].by_chance, [0.01, 0.0, 0.99], 0.0001)
   expect learned.probabilities.all(probability => probability > 0.99)
 }
 
 test "a field that always gets the same grade says nothing" {
   finding = each(Finding.equal(2), Finding.close(2), Finding.different, Finding.missing)
-  column = Column { name: "country", findings: List.filled(9, finding), others: no_others }
+  column = Column { name: "country", findings: List.filled(9, finding) }
   expect settled([column], 3).rates[0].likelihood_ratio(each(Grade.all)) == 1.0
 }
 
 test "a difference in a field that hardly varies doesn't count for a match" {
-  others = Sample { counts: Counts { equal: 9990.0, close: 0.0, different: 1.0 }, scale: 1.0 }
-  column = Column { name: "country", findings: [:equal(199), :different], others }
-  expect settled([column], 100).rates[0].likelihood_ratio(:different) == 1.0
+  others = sampled(9990.0, 1.0, 1.0)
+  column = Column { name: "country", findings: [:equal(199), :different] }
+  expect settled([column], 100, others).rates[0].likelihood_ratio(:different) == 1.0
 }
 
 test "where matches would differ more often than chance pairs, both differ at the overall rate" {
@@ -84,15 +97,15 @@ test "where matches would differ more often than chance pairs, both differ at th
 }
 
 test "a thousand fields don't overflow the odds" {
-  others = Sample { counts: Counts { equal: 0.0, close: 0.0, different: 9998.0 }, scale: 1.0 }
-  column = Column { name: "code", findings: [:equal(2), :different], others }
-  expect settled(List.filled(1000, column), 100).probabilities == [1.0, 0.0]
+  others = sampled(0.0, 9998.0, 1.0)
+  column = Column { name: "code", findings: [:equal(2), :different] }
+  expect settled(List.filled(1000, column), 100, others).probabilities == [1.0, 0.0]
 }
 
 test "a grade that a sample never showed isn't thought rarer than half a pair in that sample" {
   (list_size, scale) = each((32, 1.0), (320, 100.0), (3200, 10_000.0))
-  others = Sample { counts: Counts { equal: 0.0, close: 0.0, different: 999.0 }, scale }
-  column = Column { name: "code", findings: List.filled(20, Finding.equal(2)), others }
-  by_chance = settled([column, column, column], list_size).rates[0].by_chance
+  others = sampled(0.0, 999.0, scale)
+  column = Column { name: "code", findings: List.filled(20, Finding.equal(2)) }
+  by_chance = settled([column, column, column], list_size, others).rates[0].by_chance
   expect is_near(by_chance, [0.0005, 0.0, 0.9995], 0.000_005)
 }

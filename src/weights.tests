@@ -1,13 +1,10 @@
-import ./comparing { Sample }
-
 const rates = Rates {
   among_matches: ByGrade { equal: 0.8, close: 0.1, different: 0.1 },
   by_chance: ByGrade { equal: 0.0125, close: 0.0125, different: 0.975 },
 }
 
 fn surname(findings: [Finding], probabilities: [F64]) -> Field {
-  others = Sample { counts: grades.no_counts, scale: 1.0 }
-  learn(Column { name: "surname", findings, others }, rates, probabilities)
+  learn(Column { name: "surname", findings }, rates, probabilities)
 }
 
 test "a grade's weight is the logarithm of m over u" {
