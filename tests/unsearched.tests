@@ -1,4 +1,6 @@
 // Checks that records that the search couldn't have found don't cost other people their matches.
+import arrays
+import linkage { Grade, Linker, Options, Pair }
 import ./numbered { Lists, Person, drawn, people, searched }
 
 test "people match by a postcode that only one in ten has" {
@@ -28,4 +30,80 @@ test "18,000 blank records in each list change no decision" {
   blanks = people(18_000, _ => [none, none, none])
   padded = Lists { ..lists, left: lists.left + blanks, right: lists.right + blanks }
   expect padded.link().decisions == linked.decisions
+}
+
+// With so few values, generated records often agree. The negative ones are blanks.
+type Few = Int where -2 <= it <= 2
+type Record = [Few?; 3]
+type Records = List<Record> where it.size <= 6
+
+fn as_people(records: [Record]) -> List<Person> {
+  people(records.size, i => records[i].map(held => held.map(value => Int(value))))
+}
+
+test "what's learned is the same if the records that lack every key are dropped first" (
+  left: Records,
+  right: Records,
+) {
+  keys: List<Int> = each([0], [0, 1])
+  (all_left, all_right) = (as_people(left), as_people(right))
+  (kept_left, kept_right) = (with_a_key(all_left, keys), with_a_key(all_right, keys))
+  lists = searched(all_left, all_right, keys)
+  if lists.candidates.is_empty() { return }
+
+  options = Options { max_matches: lists.candidates.size }
+  whole = lists.compared().link(options).model
+  kept = searched(kept_left, kept_right, keys).compared().link(options).model
+  expect whole.prior == kept.prior
+  expect whole.fields.map(field => field.weights) == kept.fields.map(field => field.weights)
+}
+
+fn with_a_key(everyone: [Person], keys: [Int]) -> List<Person> {
+  everyone.filter(person => keys.any(key => person.values[key] is not none))
+}
+
+// 0 stands for an initial. It isn't a blank, though it says nothing against another initial.
+fn by_name(a: Int, b: Int) -> Grade {
+  if a < 0 or b < 0 or (a == 0 and b == 0) { return :missing }
+  if a == b { :equal } else if a == 0 or b == 0 { :close } else { :different }
+}
+
+fn scored(
+  left: [Record],
+  right: [Record],
+  candidates: [Pair],
+  sample_size: Size,
+) -> List<(linkage.Bits, linkage.Verdict)> {
+  var linker = Linker.new(left, right, candidates)
+  for i in 0..3 {
+    linker.compare("field {i}", a => a[i], b => b[i], (a, b) => by_name(a, b), sample_size)
+  }
+
+  linked = linker.link(Options { max_matches: candidates.size, check_equal_pairs: false })
+  linked.decisions.map(decision => (decision.score, decision.verdict))
+}
+
+fn blanked(records: [Record]) -> List<Record> {
+  records.map(record => arrays.map(record, held => {
+    if held is some(value) and value < 0 { held } else { none }
+  }))
+}
+
+type SampleSize = Size where 1 <= it <= 50
+
+test "blank records that are in no candidate pair change no score or verdict" (
+  left: Records,
+  right: Records,
+  picks: List<(u8, u8)>,
+  before: Records,
+  after: Records,
+  sample_size: SampleSize,
+) {
+  if left.is_empty() or right.is_empty() { return }
+  pairs = picks.map(((a, b)) => Pair { left: Int(a) % left.size, right: Int(b) % right.size })
+  moved = pairs.map(pair => Pair { left: before.size + pair.left, right: after.size + pair.right })
+  padded_left = blanked(before) + left + blanked(after)
+  padded_right = blanked(after) + right + blanked(before)
+  expect scored(padded_left, padded_right, moved, sample_size)
+    == scored(left, right, pairs, sample_size)
 }
