@@ -18,6 +18,7 @@
 12. Of two pairs with the same grade on every field, one whose agreeing values are all at least as rare never scores lower.
 13. A pair that's `different` on a strict field is never a match.
 14. A pair that isn't held back has the same score, evidence and verdict as with no strict field.
+15. Adding records that are blank on every field, and are in no candidate pair, changes no score or verdict in a result that I get.
 
 ## Other rules
 - A record may match several others.
@@ -31,7 +32,9 @@
 - A few imaginary pairs are added to every count, so no weight is infinite, and short lists get cautious weights.
 - The imaginary chance pairs are scaled up like the sample. For `equal`, that goes only by the share of the `equal` candidates whose values are unlike.
 - Where two unlike values are graded `equal` or `close`, the records that hold either one count toward how common they are.
-- With no candidates, `link` succeeds and returns no decisions.
+- With no candidates, `link` succeeds and returns no decisions. The weights are then learned from every record.
+- A field that every candidate is missing has no say in which records the weights are learned from.
+- The default `max_matches` and the conditions of `check_equal_pairs` go by the whole lists, including the records that the weights aren't learned from.
 - While the weights are learned, a group's fields cover each other by grade alone, with no rarity or rounding. A covered field's grade still counts toward its own rates.
 - A covered field still agrees, for the three conditions of `check_equal_pairs`.
 - When a group is declared, a name that's given twice is at fault from its first place. So given, street, given fails on "given", even if street is already in a group.

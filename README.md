@@ -92,6 +92,15 @@ An agreement between unlike values, such as a `close`, is never thought rarer th
 
 Two lists of 500,000 records, with 4.2 million candidates and five cheap comparisons, took about 2 seconds and 1.1 GB (trials/bench.stet). A group or a strict field adds little to either.
 
+## Which records it learns from
+
+The lists don't say how you searched, so `link` goes by a rule. It only decides what's learned. Every candidate still gets a verdict, and how common a value is still goes by all the records.
+
+**A record that your search couldn't have found is left out.** A record counts if it's in a candidate pair, or if it has a value for every field on which some one candidate is `equal` or `close`. So if you search by postcode, or by postcode and again by phone, the records that have neither are left out. A blank record that's in no candidate pair never counts, so adding one changes no score or verdict.
+
+- **The key has to be compared, and every candidate has to agree on a key.** One pair that you add by hand, and that agrees only on sex, makes every record with a sex count. If most of those lack the key, true pairs can be rejected with no warning, so drop such records first.
+- It doesn't notice records that you left out of the search for another reason, such as their age.
+
 ## Choosing fields
 
 - **Compare whatever you picked the candidates by.** If they're the pairs that share a postcode, make the postcode a field. Being a candidate isn't evidence by itself, so without that field every true match may score too low.
@@ -237,13 +246,12 @@ You may mark several fields, in a group or not. The weight table's last line lis
 
 A blank is a value that your comparison grades `missing` against every value, itself included, on either side. There may be several. You get the same weights whether you return them as they are or as none, because both are left out of the sample.
 
-To find them, `compare` grades each distinct value against itself. One that's `missing` is taken for a blank if it's also `missing` against the other list's first value that isn't `missing` against itself. This only decides what's sampled, and a candidate is always graded by its own two values.
+To find them, `compare` grades each distinct value against itself. One that's `missing` is taken for a blank if it's also `missing` against the other list's first value that isn't `missing` against itself. If that list has none, its value in the first candidate that isn't `missing` is used. This only decides what the weights are learned from, and a candidate is always graded by its own two values.
 
 There are limits if your comparison says `missing` in some other way:
 
 - Pairs that are `missing` though neither value is a blank, such as codes from different schemes, still use up the sample. If most pairs are like that, the field can get far too little weight, so raise `sample_size`.
 - A value that passes both of those tests is left out of the sample, even if it gets another grade against some other value.
-- If all of one list's values are `missing` against themselves, the other list's blanks aren't found, so return none for them.
 
 ## If the key isn't compared
 
@@ -307,6 +315,7 @@ Of the calls themselves (linkage.stet):
 - **That groups apply while the weights are learned,** against the same plain model.
 - **That pairs that are held back don't count toward `max_matches`,** and that marking a field never turns a result into a failure (tests/strict.tests, tests/plain_model.tests).
 - **The sample of other pairs:** that it's as large as `sample_size` allows, reaches all of both lists evenly, leaves out the candidates, and is the same each time.
+- **That records that the search couldn't have found are left out,** and that adding blank ones changes no score or verdict, on generated lists (tests/unsearched.tests).
 - **That blanks give the same result as none,** on generated lists and sample sizes (tests/blanks.tests).
 - **That the thresholds stand for the probabilities in `Options`.**
 - **That `link` returns a result at all.** The proofs would hold if it always failed with `:not_settled` or `:too_many_matches`. Many weak fields and few matches can keep the weights from settling.

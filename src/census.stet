@@ -1,5 +1,5 @@
-// Counts what the weights are learned from: the records, and the grades of the pairs that aren't
-// candidates.
+// Counts what the weights are learned from: the records that the search could have found, and the
+// grades of their pairs that aren't candidates.
 import ./comparing { Column, Pair }
 import ./grades { ByGrade, Counts }
 
@@ -17,19 +17,79 @@ pub fn of(columns: [Column], candidates: Set<Pair>) -> Census {
   require not columns.is_empty()
 
   pairs = candidates.keys()
+  (lefts, rights) = findable(columns, pairs)
   Census {
-    left_size: columns[0].left.size,
-    right_size: columns[0].right.size,
-    others: columns.map(column => count_others(column, pairs)),
+    left_size: lefts.size,
+    right_size: rights.size,
+    others: columns.map(column => count_others(column, lefts, rights, pairs)),
   }
+}
+
+// Returns the positions, in each list, of the records that the search could have found. Only a
+// candidate can be a match, so counting the rest would make matches seem rarer than they are.
+fn findable(columns: [Column], candidates: [Pair]) -> (List<Int>, List<Int>) {
+  // With no candidates, nothing shows what the search needed.
+  var is_left = List.filled(columns[0].left.size, candidates.is_empty())
+  var is_right = List.filled(columns[0].right.size, candidates.is_empty())
+  for pair in candidates {
+    is_left[pair.left] = true
+    is_right[pair.right] = true
+  }
+
+  fields = graded_fields(columns)
+  keys = possible_keys(columns, fields)
+  (
+    with_a_key(is_left, fields, keys, (field, record) => columns[field].left[record] is not none),
+    with_a_key(is_right, fields, keys, (field, record) => columns[field].right[record] is not none),
+  )
+}
+
+// A field that every candidate is missing has no say in which records count.
+fn graded_fields(columns: [Column]) -> List<Int> {
+  List
+    .filled_by(columns.size, field => field)
+    .filter(field => columns[field].findings.any(finding => finding != :missing))
+}
+
+// The fields that a candidate agrees on may be what it was found by.
+fn possible_keys(columns: [Column], fields: [Int]) -> Set<List<Int>> {
+  var keys = Set<List<Int>>(), key = List<Int>()
+  for candidate in 0..columns[0].findings.size {
+    key.clear()
+    for field in fields {
+      if columns[field].findings[candidate] is :equal(_) | :close(_) { key.push(field) }
+    }
+
+    keys.add(key)
+  }
+
+  keys
+}
+
+// Returns the records that were found, and those that aren't blank and have all of some key.
+fn with_a_key(
+  was_found: [Bool],
+  fields: [Int],
+  keys: Set<List<Int>>,
+  has_field: fn(Int, Int) -> Bool,
+) -> List<Int> {
+  var answers = Map<List<Int>, Bool>()  // Many records have the same fields.
+  List.filled_by(was_found.size, record => record).filter(record => {
+    if was_found[record] { return true }
+    held = fields.filter(field => has_field(field, record))
+    answers.get_or_insert_by(held, () => {
+      not held.is_empty() and keys.any(key => key.all(field => held.has(field)))
+    })
+  })
 }
 
 // Pairs with the same value are counted exactly, since in long lists they can be too rare for any
 // sample to show. The sample only says how the pairs of unlike values are graded.
-fn count_others(column: Column, candidates: [Pair]) -> Others {
-  (lefts, rights) = (holders(column, column.left), holders(column, column.right))
-  var alike = List.filled_by(lefts.size, value => lefts[value] * rights[value])
-  var unlike = lefts.sum() * rights.sum() - alike.sum()
+pub fn count_others(column: Column, lefts: [Int], rights: [Int], candidates: [Pair]) -> Others {
+  on_left = holders(column, column.left, lefts)
+  on_right = holders(column, column.right, rights)
+  var alike = List.filled_by(on_left.size, value => on_left[value] * on_right[value])
+  var unlike = on_left.sum() * on_right.sum() - alike.sum()
   for pair in candidates {
     a = column.left[pair.left] else continue
     b = column.right[pair.right] else continue
@@ -48,11 +108,11 @@ fn count_others(column: Column, candidates: [Pair]) -> Others {
   Others { counts, scales: ByGrade { equal, close: sampled, different: sampled } }
 }
 
-// Returns how many of a list's records hold each value.
-fn holders(column: Column, values: [u32?]) -> List<i128> {
+// Returns how many of these records hold each value.
+fn holders(column: Column, values: [u32?], records: [Int]) -> List<i128> {
   var counts = List.filled(column.own_grades.size, i128(0))
-  for held in values {
-    if held is some(value) { counts[value] += 1 }
+  for record in records {
+    if values[record] is some(value) { counts[value] += 1 }
   }
 
   counts

@@ -49,11 +49,12 @@ pub fn compare<Value: Key + Copy + Owned>(
 
   findings = candidates.keys().map(pair => find(left[pair.left], right[pair.right], holders, grade))
   own_grades = holders.map((value, _) => grade(value, value))
+  graded = findings.find_where(finding => finding != :missing).map(i => candidates.key_at(i))
   var column = Column {
     name,
     findings,
-    left: numbered(left, right, holders, own_grades, grade),
-    right: numbered(right, left, holders, own_grades, (b, a) => grade(a, b)),
+    left: numbered(left, right, graded?.right, holders, own_grades, grade),
+    right: numbered(right, left, graded?.left, holders, own_grades, (b, a) => grade(a, b)),
     own_grades,
   }
 
@@ -145,22 +146,29 @@ fn holders_of_either<Value: Key + Copy + Owned>(
 // value that's missing against itself isn't always a blank: two initials may say nothing, though
 // an initial is close to a name. So each is also graded against one ordinary value of the other
 // list. Trying them all would take quadratic time where each record has its own placeholder.
+//
+// `graded` is a record of the other list whose value is known not to be a blank. It stands in if
+// that list has no ordinary value.
 fn numbered<Value: Key + Copy + Owned>(
   values: [Value?],
   other_list: [Value?],
+  graded: Int?,
   holders: Map<Value, Int>,
   own_grades: [Grade],
   grade: fn(Value, Value) -> Grade,
 ) -> List<u32?> {
-  ordinary = other_list.first_where(held => {
+  ordinary = other_list.find_where(held => {
     held is some(value) and own_grades[place_of(value, holders)] != :missing
   })
+
+  witness = ordinary else graded
 
   values.map(held => {
     value = try held
     place = place_of(value, holders)
     is_blank = own_grades[place] == :missing
-      and ordinary is some(some(other))
+      and witness is some(record)
+      and other_list[record] is some(other)
       and grade(value, other) == :missing
     if is_blank { none } else { some(u32(place)) }
   })

@@ -9,9 +9,10 @@ fn pairs(positions: [(Int, Int)]) -> Set<Pair> {
   Set.of(positions.map(((left, right)) => Pair { left, right }))
 }
 
-// What the census makes of a column, given the candidates that it was compared with.
+// What the census makes of all of a column, given the candidates that it was compared with.
 fn Column.others(self, candidates: [(Int, Int)] = []) -> Others {
-  census.of([self], pairs(candidates)).others[0]
+  (lefts, rights) = (List.filled_by(@left.size, i => i), List.filled_by(@right.size, i => i))
+  census.count_others(self, lefts, rights, pairs(candidates).keys())
 }
 
 fn exact(counts: Counts) -> Others { Others { counts, scales: counts.map(_ => 1.0) } }
@@ -191,8 +192,8 @@ test "the sample is as large as it may be, and stands for just the pairs that ar
   unlike_sampled = unlike_calls - column.findings.count(each => each is :close(_) | :different)
   others = column.others(candidates)
   expect others.counts.equal == F64(alike)
-  expect others.scales.different == F64(max(unlike, 1)) / F64(max(unlike_sampled, 1))
-  expect (
-    others.counts.close + others.counts.different - F64(unlike_sampled) * others.scales.different
-  ).abs() < 1e-9
+  expect others.scales.different == max(F64(unlike) / F64(max(unlike_sampled, 1)), 1.0)
+
+  stood_for = if unlike_sampled == 0 { 0 } else { unlike }
+  expect (others.counts.close + others.counts.different - F64(stood_for)).abs() < 1e-9
 }

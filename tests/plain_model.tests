@@ -24,12 +24,39 @@ const layouts: List<List<List<Int>>> = [
 
 data Case { left: List<Record>, right: List<Record>, candidates: List<Pair>, sets: List<List<Int>> }
 
-fn Case.pairs(self) -> List<Pair> {
-  List.filled_by(@left.size * @right.size, i => Pair {
-    left: i / @right.size,
-    right: i % @right.size,
+fn positions<T>(items: [T]) -> List<Int> { List.filled_by(items.size, i => i) }
+
+fn pairs_of(lefts: [Int], rights: [Int]) -> List<Pair> {
+  lefts.flat_map(left => rights.map(right => Pair { left, right }))
+}
+
+// The fields on which some candidate isn't missing.
+fn Case.graded_fields(self) -> List<Int> {
+  @sets
+    .flat_map(set => set)
+    .filter(field => @candidates.any(pair => @grade(pair, field) != :missing))
+}
+
+// Whether a record has a value, and has every field that some one candidate agrees on.
+fn Case.could_be_found(self, record: Record) -> Bool {
+  if @candidates.is_empty() { return true }
+  fields = @graded_fields()
+  fields.any(field => record[field] is not none) and @candidates.any(pair => {
+    fields.all(field => record[field] is not none or @grade(pair, field) is :different | :missing)
   })
 }
+
+fn Case.findable_lefts(self) -> List<Int> {
+  positions(@left).filter(i => @candidates.any(pair => pair.left == i) or @could_be_found(@left[i]))
+}
+
+fn Case.findable_rights(self) -> List<Int> {
+  positions(@right)
+    .filter(i => @candidates.any(pair => pair.right == i) or @could_be_found(@right[i]))
+}
+
+// The pairs that the weights are learned from.
+fn Case.pairs(self) -> List<Pair> { pairs_of(@findable_lefts(), @findable_rights()) }
 
 fn Case.link(self, strict: [Int] = []) -> Linkage {
   var linker = Linker.new(@left, @right, @candidates)
@@ -97,12 +124,32 @@ fn Case.covering(self, field: Int, worths: [F64]) -> Int? {
   if first == field { none } else { first }
 }
 
+// Whether a pair isn't a candidate, and has two unlike values in this field.
+fn Case.is_sampled(self, pair: Pair, field: Int) -> Bool {
+  a = @left[pair.left][field] else return false
+  b = @right[pair.right][field] else return false
+  a != b and not @candidates.has(pair)
+}
+
+// Returns the pairs whose grades count for a field, with how much each does. The sampled pairs of
+// the whole lists stand in for those that the weights are learned from.
+fn Case.graded(self, field: Int) -> List<(Pair, F64)> {
+  pairs = @pairs()
+  exact = pairs.filter(pair => not @is_sampled(pair, field))
+  if exact.size == pairs.size { return exact.map(pair => (pair, 1.0)) }
+
+  sampled = pairs_of(positions(@left), positions(@right)).filter(pair => @is_sampled(pair, field))
+  scale = F64(pairs.size - exact.size) / F64(sampled.size)
+  exact.map(pair => (pair, 1.0)) + sampled.map(pair => (pair, scale))
+}
+
 // Counts one field's grades, with each pair counting by `share`. Each grade that occurs gets its
 // imagined pairs.
 fn Case.counts(self, field: Int, imagined: [F64], share: fn(Pair) -> F64) -> List<F64> {
   List.filled_by(3, i => {
-    graded = @pairs().filter(pair => @grade(pair, field) == Grade.all[i])
-    if graded.is_empty() { 0.0 } else { imagined[i] + graded.sum(pair => share(pair)) }
+    graded = @graded(field).filter(((pair, _)) => @grade(pair, field) == Grade.all[i])
+    if graded.is_empty() { return 0.0 }
+    imagined[i] + graded.sum(((pair, weight)) => weight * share(pair))
   })
 }
 
@@ -127,7 +174,8 @@ fn is_near(learned: ByGrade<F64>, plain: [F64]) -> Bool {
 // group is one field, which does if any member does.
 fn Case.has_two_fields_that_vary(self) -> Bool {
   varying = @sets.count(set => set.any(field => {
-    Set.of(@pairs().map(pair => @grade(pair, field)).filter(grade => grade != :missing)).size > 1
+    given = @graded(field).map(((pair, _)) => @grade(pair, field))
+    Set.of(given.filter(grade => grade != :missing)).size > 1
   }))
 
   varying >= 2
@@ -145,7 +193,7 @@ fn Case.expect_settled(self, linked: Linkage) {
   matches = if @has_two_fields_that_vary() {
     @pairs().sum(pair => @probability(linked, pair))
   } else {
-    F64(min(@candidates.size, min(@left.size, @right.size))) / 2.0
+    F64(min(@candidates.size, min(@findable_lefts().size, @findable_rights().size))) / 2.0
   }
 
   // One imagined pair is split between the matches and the rest.
@@ -215,11 +263,13 @@ test "the rates, weights and verdicts are those of the plain model" (
   shared: u8,
   dropped: List<u8>,
   is_strict: [Bool; 4],
+  is_searched: Bool,
 ) {
   // The right list begins with some of the left one's records, so that there are matches to find.
   right = left.first_items(shared) + others
   var case = Case { left, right, candidates: [], sets: each(layouts) }
-  case.candidates = case.pairs()
+  case.candidates = pairs_of(positions(left), positions(right))
+    .filter(pair => not is_searched or case.grade(pair, 0) is :equal | :close)
   for pick in dropped {
     if not case.candidates.is_empty() {
       _ = case.candidates.swap_remove(Int(pick) % case.candidates.size)

@@ -43,7 +43,7 @@ test "three weak fields are refused alone, and find most matches with the candid
   expect lists.true_matches(matches) * 100 >= matches.size * 99
   expect lists.true_matches(matches) * 100 >= lists.true_matches(linked.decisions) * 85
   expect linked.decisions.size == 160_049
-  expect matches.size == 282 and lists.true_matches(matches) == 281
+  expect matches.size == 284 and lists.true_matches(matches) == 283
 }
 
 test "lists with nobody in common have no matches" {
