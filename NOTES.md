@@ -33,7 +33,7 @@
 - The imaginary chance pairs are scaled up like the sample. For `equal`, that goes only by the share of the `equal` candidates whose values are unlike.
 - Where two unlike values are graded `equal` or `close`, the records that hold either one count toward how common they are.
 - With no candidates, `link` succeeds and returns no decisions. The weights are then learned from every record.
-- A field that every candidate is missing has no say in which records the weights are learned from.
+- A field that every candidate is missing has no say in which records the weights are learned from, or in which are copies.
 - The default `max_matches` and the conditions of `check_equal_pairs` go by the whole lists, including the records that the weights aren't learned from.
 - While the weights are learned, a group's fields cover each other by grade alone, with no rarity or rounding. A covered field's grade still counts toward its own rates.
 - A covered field still agrees, for the three conditions of `check_equal_pairs`.

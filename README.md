@@ -94,12 +94,17 @@ Two lists of 500,000 records, with 4.2 million candidates and five cheap compari
 
 ## Which records it learns from
 
-The lists don't say how you searched, so `link` goes by a rule. It only decides what's learned. Every candidate still gets a verdict, and how common a value is still goes by all the records.
+The lists don't say how you searched, or whether identical records are one person, so `link` goes by two rules. They only decide what's learned. Every candidate still gets a verdict, and how common a value is still goes by all the records.
 
 **A record that your search couldn't have found is left out.** A record counts if it's in a candidate pair, or if it has a value for every field on which some one candidate is `equal` or `close`. So if you search by postcode, or by postcode and again by phone, the records that have neither are left out. A blank record that's in no candidate pair never counts, so adding one changes no score or verdict.
 
 - **The key has to be compared, and every candidate has to agree on a key.** One pair that you add by hand, and that agrees only on sex, makes every record with a sex count. If most of those lack the key, true pairs can be rejected with no warning, so drop such records first.
 - It doesn't notice records that you left out of the search for another reason, such as their age.
+
+**Copies count once.** Records of one list that have the same value in every compared field are taken for one record, and their candidate pairs for one pair. So 100 copies of a customer in each list are one match, and not 10,000. This doesn't apply where [the matches can't be counted](#choosing-fields).
+
+- **Records that differ in any compared field aren't copies.** If a customer's orders each have their own date, and you compare it, they can still make strangers match. So merge such records first, or leave the field out.
+- **A much copied record's values are common,** so its own pairs may go to review, or be rejected. If it's nearly the only match, everyone else's values seem rare beside them. Between two lists of 20,000 strangers, 100 copies a side made no strangers match, and 1,000 made 14 pairs match.
 
 ## Choosing fields
 
@@ -311,11 +316,12 @@ Of the calls themselves (linkage.stet):
 
 ## What's only tested
 
-- **How good the weights are.** The proofs would hold if every weight were 0. The tests recover known rates from generated data, and check the rates, weights and verdicts for small generated lists against a slow, plain model (tests/plain_model.tests). They also check, on generated catalogs, that no field makes chance pairs look like matches on average (tests/evidence.tests). On made-up lists of 1,000 and of 500,000 people, at least 99% of the matches have to be true, and 95% of the true pairs among the candidates have to be matched. For people in households, with a group, those are 99% and 85%, on lists of 20,000 and of 500,000. It hasn't been tried on real labeled data. REVIEWS.md has cases that go wrong with no warning, such as that many copies of one record can make unrelated people match.
+- **How good the weights are.** The proofs would hold if every weight were 0. The tests recover known rates from generated data, and check the rates, weights and verdicts for small generated lists against a slow, plain model (tests/plain_model.tests). They also check, on generated catalogs, that no field makes chance pairs look like matches on average (tests/evidence.tests). On made-up lists of 1,000 and of 500,000 people, at least 99% of the matches have to be true, and 95% of the true pairs among the candidates have to be matched. For people in households, with a group, those are 99% and 85%, on lists of 20,000 and of 500,000. It hasn't been tried on real labeled data. REVIEWS.md has cases that go wrong with no warning.
 - **That groups apply while the weights are learned,** against the same plain model.
 - **That pairs that are held back don't count toward `max_matches`,** and that marking a field never turns a result into a failure (tests/strict.tests, tests/plain_model.tests).
 - **The sample of other pairs:** that it's as large as `sample_size` allows, reaches all of both lists evenly, leaves out the candidates, and is the same each time.
 - **That records that the search couldn't have found are left out,** and that adding blank ones changes no score or verdict, on generated lists (tests/unsearched.tests).
+- **That copies count once,** on generated lists (tests/copies.tests), and against the plain model.
 - **That blanks give the same result as none,** on generated lists and sample sizes (tests/blanks.tests).
 - **That the thresholds stand for the probabilities in `Options`.**
 - **That `link` returns a result at all.** The proofs would hold if it always failed with `:not_settled` or `:too_many_matches`. Many weak fields and few matches can keep the weights from settling.

@@ -442,7 +442,7 @@ fn learn(columns: [Column], candidates: Set<Pair>, declared: [Group], options: O
 
   estimate = learning.estimate(
     columns,
-    census.of(columns, candidates),
+    copies => census.of(columns, candidates, copies),
     options.max_rounds,
     declared,
   ) else fail :not_settled(options.max_rounds)
@@ -454,7 +454,7 @@ fn learn(columns: [Column], candidates: Set<Pair>, declared: [Group], options: O
   var thresholds = verdicts.thresholds_at(options.review_from, options.match_from, prior)
 
   // A guess at the number of matches is enough for a review, but not for a match.
-  if not learning.can_count_matches(estimate.rates, declared) {
+  if estimate.is_guess {
     out_of_reach = fields.sum(field => weights.best_weight(field)) + 0.01
     thresholds.match_from = max(thresholds.match_from, out_of_reach)
   }

@@ -186,12 +186,14 @@ fn sample_others(
   grade: fn(u32, u32) -> Grade,
 ) -> Sample {
   (lefts, rights) = (present(column.left), present(column.right))
-  other_count = i128(lefts.size) * rights.size - candidates.count(pair => {
-    column.left[pair.left] is not none and column.right[pair.right] is not none
-  })
+  pair_count = i128(lefts.size) * rights.size
+
+  // In long lists, the first test saves a pass over the candidates.
+  is_exhaustive = pair_count - candidates.size <= sample_size
+    and pair_count - candidates.count(pair => column.has_both(pair)) <= sample_size
 
   var sample = Sample {}
-  visit_sample(lefts, rights, candidates, other_count, sample_size, pair => {
+  visit_sample(lefts, rights, candidates, if is_exhaustive { none } else { sample_size }, pair => {
     a = column.left[pair.left] else panic("the left record has the field")
     b = column.right[pair.right] else panic("the right record has the field")
     found = grade(a, b)
@@ -206,6 +208,10 @@ fn sample_others(
   sample
 }
 
+fn Column.has_both(self, pair: Pair) -> Bool {
+  @left[pair.left] is not none and @right[pair.right] is not none
+}
+
 fn present(values: [u32?]) -> List<Int> {
   var positions = List<Int>()
   for position, held in values {
@@ -215,17 +221,10 @@ fn present(values: [u32?]) -> List<Int> {
   positions
 }
 
-// Visits the `other_count` pairs of these records that aren't candidates, or `size` random ones if
-// there are more than that.
-fn visit_sample(
-  lefts: [Int],
-  rights: [Int],
-  candidates: Set<Pair>,
-  other_count: i128,
-  size: Size,
-  visit: fn(Pair),
-) {
-  if other_count <= size {
+// Visits `draws` random pairs of these records that aren't candidates. With none, it visits each of
+// those pairs once.
+fn visit_sample(lefts: [Int], rights: [Int], candidates: Set<Pair>, draws: Size?, visit: fn(Pair)) {
+  size = draws else {
     for left in lefts {
       for right in rights {
         if not candidates.has(Pair { left, right }) { visit(Pair { left, right }) }

@@ -12,7 +12,7 @@ fn pairs(positions: [(Int, Int)]) -> Set<Pair> {
 // What the census makes of all of a column, given the candidates that it was compared with.
 fn Column.others(self, candidates: [(Int, Int)] = []) -> Others {
   (lefts, rights) = (List.filled_by(@left.size, i => i), List.filled_by(@right.size, i => i))
-  census.count_others(self, lefts, rights, pairs(candidates).keys())
+  census.count_others(self, lefts, rights, pairs(candidates).keys(), @findings.map(_ => true))
 }
 
 fn exact(counts: Counts) -> Others { Others { counts, scales: counts.map(_ => 1.0) } }
@@ -133,7 +133,7 @@ test "a random sample reaches every record of both lists, and pairs them evenly"
   lefts = List.filled_by(left_size, i => 2 * i)
   rights = List.filled_by(right_size, i => 3 * i)
   var drawn = List<Pair>()
-  visit_sample(lefts, rights, pairs([]), 400_000, 40_000, pair => drawn.push(pair))
+  visit_sample(lefts, rights, pairs([]), 40_000, pair => drawn.push(pair))
   expect drawn.size == 40_000
   expect Set.of(drawn.map(pair => pair.left)) == Set.of(lefts)
   expect Set.of(drawn.map(pair => pair.right)) == Set.of(rights)

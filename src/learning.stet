@@ -5,7 +5,7 @@
 // the matches and the chance pairs by that probability. A pair that isn't a candidate is always a
 // chance pair, which keeps the two classes from trading places.
 import ./bits
-import ./census { Census, Others }
+import ./census { Census, Copies, Others }
 import ./comparing { Column }
 import ./grades { ByGrade, Counts, Grade }
 import ./groups { Group }
@@ -28,7 +28,11 @@ pub data Rates { among_matches: ByGrade<F64>, by_chance: ByGrade<F64> }
 pub data Estimate {
   rates: List<Rates>,  // There's one for each field.
   prior_odds: F64,  // The odds that two records match, if one is picked from each list at random.
-  probabilities: List<F64>,  // There's one for each candidate, which goes by its grades alone.
+
+  // How far each candidate counts as a match. That's its probability by its grades alone, or 0 if
+  // it repeats another.
+  probabilities: List<F64>,
+  is_guess: Bool,  // Whether the number of matches is only the first guess.
   rounds: Size,
 }
 
@@ -39,37 +43,62 @@ data Pattern { grades: List<Grade>, pairs: F64 = 0.0, probability: F64 = 0.0 }
 // Returns none if the estimate hasn't settled after max_rounds.
 pub fn estimate(
   columns: [Column],
-  counted: Census,
+  census_with: fn(Copies) -> Census,
   max_rounds: Size,
   declared: [Group] = [],
 ) -> Estimate? {
   require not columns.is_empty()
 
-  claim if result is some(learned) { learned.rates.size == columns.size }
+  distinct = census_with(:once)
+  (patterns, pattern_of) = find_patterns(columns, distinct.is_counted)
+  if can_count_matches(all_rates(patterns, distinct), declared) {
+    return settle(patterns, pattern_of, distinct, declared, max_rounds, is_guess: false)
+  }
 
-  var (patterns, pattern_of) = find_patterns(columns)
+  // Fields that say so little are no sign that two records with the same values are one person.
+  whole = census_with(:each_time)
+  (all_patterns, all_of) = find_patterns(columns, whole.is_counted)
+  settle(all_patterns, all_of, whole, declared, max_rounds, is_guess: true)
+}
+
+// With `is_guess`, the number of matches stays at the first guess.
+fn settle(
+  take patterns: List<Pattern>,
+  pattern_of: [Int],
+  counted: Census,
+  declared: [Group],
+  max_rounds: Size,
+  is_guess: Bool,
+) -> Estimate? {
   pair_count = F64(counted.left_size) * F64(counted.right_size)
 
   // The first guess is half as many matches as there could be, if neither list had duplicates.
-  var matches = F64(min(pattern_of.size, min(counted.left_size, counted.right_size))) / 2.0
+  var matches = F64(
+    min(
+      counted.is_counted.count(is_counted => is_counted),
+      min(counted.left_size, counted.right_size),
+    )
+  ) / 2.0
 
   // One imagined pair keeps the odds from being 0 or infinite. It's split as the first guess is, so
   // that it doesn't move the odds where the data doesn't.
   imagined_share = (matches + 0.5) / (pair_count + 1.0)
 
   for round in 1..=max_rounds {
-    rates =
-      List.filled_by(columns.size, field => count_rates(patterns, field, counted.others[field]))
+    rates = all_rates(patterns, counted)
     prior_odds = (matches + imagined_share) / (pair_count - matches + 1.0 - imagined_share)
     change = update_probabilities(edit patterns, rates, declared, prior_odds)
 
     // The first round's rates are only a guess, however little it changes.
     if change <= tolerance and round > 1 {
-      probabilities = pattern_of.map(at => patterns[at].probability)
-      return Estimate { rates, prior_odds, probabilities, rounds: round }
+      probabilities = List.filled_by(pattern_of.size, i => {
+        if counted.is_counted[i] { patterns[pattern_of[i]].probability } else { 0.0 }
+      })
+
+      return Estimate { rates, prior_odds, probabilities, is_guess, rounds: round }
     }
 
-    if can_count_matches(rates, declared) {
+    if not is_guess {
       matches = patterns.sum(pattern => pattern.pairs * pattern.probability)
     }
   }
@@ -80,7 +109,7 @@ pub fn estimate(
 // Matches only show themselves by agreeing on several fields at once, so it takes two fields that
 // tell pairs apart. With fewer, the first guess has to stand, since the imagined pairs alone would
 // wear it down to none. A group is one field, so the two can't be in the same one.
-pub fn can_count_matches(rates: [Rates], declared: [Group]) -> Bool {
+fn can_count_matches(rates: [Rates], declared: [Group]) -> Bool {
   telling = rates.count(field => field.tells_pairs_apart())
   telling >= 2
     and not declared.any(group => group.count(field => rates[field].tells_pairs_apart()) == telling)
@@ -93,13 +122,14 @@ fn Rates.grades_given(self) -> Int {
 }
 
 // Returns the distinct patterns, and the position of each candidate's pattern among them.
-fn find_patterns(columns: [Column]) -> (List<Pattern>, List<Int>) {
+fn find_patterns(columns: [Column], is_counted: [Bool]) -> (List<Pattern>, List<Int>) {
   var patterns = List<Pattern>(), pattern_of = List<Int>(), positions = Map<List<Grade>, Int>()
-  for candidate in 0..columns[0].findings.size {
-    row = columns.map(column => column.findings[candidate].grade())
+  var row = List.filled(columns.size, Grade.missing)
+  for candidate in 0..is_counted.size {
+    for field, column in columns { row[field] = column.findings[candidate].grade() }
     position = positions.get_or_insert(row, patterns.size)
     if position == patterns.size { patterns.push(Pattern { grades: row }) }
-    patterns[position].pairs += 1.0
+    if is_counted[candidate] { patterns[position].pairs += 1.0 }
     pattern_of.push(position)
   }
 
@@ -152,7 +182,11 @@ fn ratio(among_matches: F64, by_chance: F64) -> F64 {
   if by_chance == 0.0 { 1.0 } else { among_matches / by_chance }
 }
 
-// This is the maximization step, for one field.
+// This is the maximization step.
+fn all_rates(patterns: [Pattern], counted: Census) -> List<Rates> {
+  List.filled_by(counted.others.size, field => count_rates(patterns, field, counted.others[field]))
+}
+
 fn count_rates(patterns: [Pattern], field: Int, others: Others) -> Rates {
   var matches = grades.no_counts
   var chance = others.counts

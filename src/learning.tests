@@ -31,8 +31,14 @@ fn drawn_columns(missing_rate: F64) -> List<Column> {
 }
 
 fn estimated(columns: [Column], size: Size, others: Others, max_rounds: Size) -> Estimate? {
-  counted = Census { left_size: size, right_size: size, others: List.filled(columns.size, others) }
-  estimate(columns, counted, max_rounds)
+  counted = Census {
+    left_size: size,
+    right_size: size,
+    is_counted: List.filled(columns[0].findings.size, true),
+    others: List.filled(columns.size, others),
+  }
+
+  estimate(columns, _ => counted, max_rounds)
 }
 
 fn settled(columns: [Column], list_size: Size, others: Others = no_others) -> Estimate {

@@ -46,17 +46,40 @@ fn Case.could_be_found(self, record: Record) -> Bool {
   })
 }
 
-fn Case.findable_lefts(self) -> List<Int> {
-  positions(@left).filter(i => @candidates.any(pair => pair.left == i) or @could_be_found(@left[i]))
+// The records that the weights are learned from. `candidates` stand for the pairs in `taken`.
+data Basis { lefts: List<Int>, rights: List<Int>, candidates: List<Pair>, taken: List<Pair> }
+
+fn Case.findable(self) -> Basis {
+  Basis {
+    lefts: positions(@left)
+      .filter(i => @candidates.any(pair => pair.left == i) or @could_be_found(@left[i])),
+    rights: positions(@right)
+      .filter(i => @candidates.any(pair => pair.right == i) or @could_be_found(@right[i])),
+    candidates: @candidates,
+    taken: @candidates,
+  }
 }
 
-fn Case.findable_rights(self) -> List<Int> {
-  positions(@right)
-    .filter(i => @candidates.any(pair => pair.right == i) or @could_be_found(@right[i]))
+fn Case.without_copies(self) -> Basis {
+  (all, fields) = (@findable(), @graded_fields())
+  taken = @candidates.map(pair => Pair {
+    left: original(@left, all.lefts, fields, pair.left),
+    right: original(@right, all.rights, fields, pair.right),
+  })
+
+  Basis {
+    lefts: all.lefts.filter(i => original(@left, all.lefts, fields, i) == i),
+    rights: all.rights.filter(i => original(@right, all.rights, fields, i) == i),
+    candidates: positions(taken).filter(i => taken.find(taken[i]) == i).map(i => @candidates[i]),
+    taken,
+  }
 }
 
-// The pairs that the weights are learned from.
-fn Case.pairs(self) -> List<Pair> { pairs_of(@findable_lefts(), @findable_rights()) }
+// Returns the first of these records that has the same values as record i.
+fn original(list: [Record], records: [Int], fields: [Int], i: Int) -> Int {
+  records.first_where(other => fields.all(field => list[other][field] == list[i][field]))
+    else panic("it's one of them")
+}
 
 fn Case.link(self, strict: [Int] = []) -> Linkage {
   var linker = Linker.new(@left, @right, @candidates)
@@ -100,9 +123,8 @@ fn ratio(field: linkage.Field, grade: Grade) -> F64 {
   rate(field.among_matches, grade) / rate(field.by_chance, grade)
 }
 
-// How likely a pair is to be a match, by its grades alone.
+// How likely a candidate is to be a match, by its grades alone.
 fn Case.probability(self, linked: Linkage, pair: Pair) -> F64 {
-  if not @candidates.has(pair) { return 0.0 }
   var odds = F64(linked.model.prior).exp2()
   ratios = List.filled_by(linked.model.fields.size, i => {
     ratio(linked.model.fields[i], @grade(pair, i))
@@ -124,32 +146,40 @@ fn Case.covering(self, field: Int, worths: [F64]) -> Int? {
   if first == field { none } else { first }
 }
 
-// Whether a pair isn't a candidate, and has two unlike values in this field.
-fn Case.is_sampled(self, pair: Pair, field: Int) -> Bool {
+fn Case.is_unlike(self, pair: Pair, field: Int) -> Bool {
   a = @left[pair.left][field] else return false
   b = @right[pair.right][field] else return false
-  a != b and not @candidates.has(pair)
+  a != b
 }
 
-// Returns the pairs whose grades count for a field, with how much each does. The sampled pairs of
-// the whole lists stand in for those that the weights are learned from.
-fn Case.graded(self, field: Int) -> List<(Pair, F64)> {
-  pairs = @pairs()
-  exact = pairs.filter(pair => not @is_sampled(pair, field))
-  if exact.size == pairs.size { return exact.map(pair => (pair, 1.0)) }
+// Returns the grades of the pairs that aren't candidates, with how much each counts. Those with
+// unlike values are graded as such pairs are in the whole lists.
+fn Case.other_grades(self, basis: Basis, field: Int) -> List<(Grade, F64)> {
+  others = pairs_of(basis.lefts, basis.rights).filter(pair => not basis.taken.has(pair))
+  exact = others.filter(pair => not @is_unlike(pair, field)).map(pair => (@grade(pair, field), 1.0))
+  if exact.size == others.size { return exact }
 
-  sampled = pairs_of(positions(@left), positions(@right)).filter(pair => @is_sampled(pair, field))
-  scale = F64(pairs.size - exact.size) / F64(sampled.size)
-  exact.map(pair => (pair, 1.0)) + sampled.map(pair => (pair, scale))
+  sampled = pairs_of(positions(@left), positions(@right))
+    .filter(pair => @is_unlike(pair, field) and not @candidates.has(pair))
+  scale = F64(others.size - exact.size) / F64(sampled.size)
+  exact + sampled.map(pair => (@grade(pair, field), scale))
 }
 
-// Counts one field's grades, with each pair counting by `share`. Each grade that occurs gets its
-// imagined pairs.
-fn Case.counts(self, field: Int, imagined: [F64], share: fn(Pair) -> F64) -> List<F64> {
+// Counts one field's grades, with each pair counting by the `share` for its probability. Each grade
+// that occurs gets its imagined pairs.
+fn Case.counts(
+  self,
+  linked: Linkage,
+  basis: Basis,
+  field: Int,
+  imagined: [F64],
+  share: fn(F64) -> F64,
+) -> List<F64> {
+  all = basis.candidates.map(pair => (@grade(pair, field), share(@probability(linked, pair))))
+    + @other_grades(basis, field).map(((grade, pairs)) => (grade, pairs * share(0.0)))
   List.filled_by(3, i => {
-    graded = @graded(field).filter(((pair, _)) => @grade(pair, field) == Grade.all[i])
-    if graded.is_empty() { return 0.0 }
-    imagined[i] + graded.sum(((pair, weight)) => weight * share(pair))
+    graded = all.filter(((grade, _)) => grade == Grade.all[i])
+    if graded.is_empty() { 0.0 } else { imagined[i] + graded.sum(((_, pairs)) => pairs) }
   })
 }
 
@@ -173,56 +203,64 @@ fn is_near(learned: ByGrade<F64>, plain: [F64]) -> Bool {
 // Whether two or more fields give some pairs one grade and some another, apart from `missing`. A
 // group is one field, which does if any member does.
 fn Case.has_two_fields_that_vary(self) -> Bool {
+  basis = @without_copies()
   varying = @sets.count(set => set.any(field => {
-    given = @graded(field).map(((pair, _)) => @grade(pair, field))
+    given = basis.candidates.map(pair => @grade(pair, field))
+      + @other_grades(basis, field).map(((grade, _)) => grade)
     Set.of(given.filter(grade => grade != :missing)).size > 1
   }))
 
   varying >= 2
 }
 
+// Copies are only counted once if the matches can be counted.
+fn Case.basis(self, is_guess: Bool) -> Basis {
+  if is_guess { @findable() } else { @without_copies() }
+}
+
 // The estimate has settled if one more round would give the same rates and the same prior.
-fn Case.expect_settled(self, linked: Linkage) {
+fn Case.expect_settled(self, linked: Linkage, is_guess: Bool) {
+  basis = @basis(is_guess)
   for i, field in linked.model.fields {
-    matched = @counts(i, [2.0, 0.5, 0.5], pair => @probability(linked, pair))
-    chance = @counts(i, [0.5, 0.5, 0.5], pair => 1.0 - @probability(linked, pair))
+    matched = @counts(linked, basis, i, [2.0, 0.5, 0.5], probability => probability)
+    chance = @counts(linked, basis, i, [0.5, 0.5, 0.5], probability => 1.0 - probability)
     expect is_near(field.among_matches, rates(matched, matched, chance))
     expect is_near(field.by_chance, rates(chance, matched, chance))
   }
 
-  matches = if @has_two_fields_that_vary() {
-    @pairs().sum(pair => @probability(linked, pair))
+  matches = if is_guess {
+    F64(min(basis.candidates.size, min(basis.lefts.size, basis.rights.size))) / 2.0
   } else {
-    F64(min(@candidates.size, min(@findable_lefts().size, @findable_rights().size))) / 2.0
+    basis.candidates.sum(pair => @probability(linked, pair))
   }
 
   // One imagined pair is split between the matches and the rest.
-  predicted = linked.model.probability(0) * F64(@pairs().size + 1)
+  predicted = linked.model.probability(0) * F64(basis.lefts.size * basis.rights.size + 1)
   expect 0.984 * matches <= predicted <= 1.016 * (matches + 1.0)
 }
 
-fn Case.worth_alone(self, linked: Linkage, pair: Pair, field: Int) -> F64 {
+fn Case.worth_alone(self, linked: Linkage, basis: Basis, pair: Pair, field: Int) -> F64 {
   grade = @grade(pair, field)
   plain = ratio(linked.model.fields[field], grade).log2()
   if grade is :different | :missing { return plain }
 
-  alike = @candidates.filter(other => @grade(other, field) == grade)
+  alike = basis.candidates.filter(other => @grade(other, field) == grade)
   usual = alike.sum(other => @probability(linked, other) * @other_holders(other, field))
     / alike.sum(other => @probability(linked, other))
   for_rarity = (usual / @other_holders(pair, field)).log2()
   if grade == :close and for_rarity > 0.0 { plain } else { plain + for_rarity }
 }
 
-fn Case.expect_plain_decisions(self, linked: Linkage) {
+fn Case.expect_plain_decisions(self, linked: Linkage, is_guess: Bool) {
   expect linked.decisions.map(decision => decision.pair) == @candidates
-  can_match = @has_two_fields_that_vary()
+  basis = @basis(is_guess)
   for decision in linked.decisions {
     alone = List.filled_by(decision.evidence.size, i => F64(linked.model.worth_alone(decision, i)))
 
     // Three roundings go into a weight, and the prior's can move `usual` by as much as a fourth.
     for field, item in decision.evidence {
       expect item.finding.grade() == @grade(decision.pair, field)
-      expect (alone[field] - @worth_alone(linked, decision.pair, field)).abs() <= 0.020_001
+      expect (alone[field] - @worth_alone(linked, basis, decision.pair, field)).abs() <= 0.020_001
 
       covering = @covering(field, alone)
       expect linked.model.covered_by(decision, field) == covering
@@ -233,7 +271,8 @@ fn Case.expect_plain_decisions(self, linked: Linkage) {
 
     // The odds of 95% are 19 to 1, which is 4.25 bits.
     log_odds = linked.model.prior + decision.score
-    expect (decision.verdict == :match) == (can_match and log_odds >= 4.25 and decision.score > 0)
+    expect (decision.verdict == :match)
+      == (not is_guess and log_odds >= 4.25 and decision.score > 0)
     expect (decision.verdict == :nonmatch) == (log_odds < -4.25)
   }
 }
@@ -277,8 +316,9 @@ test "the rates, weights and verdicts are those of the plain model" (
   }
 
   linked = case.link()
-  case.expect_settled(linked)
-  case.expect_plain_decisions(linked)
+  is_guess = not case.has_two_fields_that_vary()
+  case.expect_settled(linked, is_guess)
+  case.expect_plain_decisions(linked, is_guess)
 
   strict = List.filled_by(linked.model.fields.size, i => i).filter(field => is_strict[field])
   case.expect_held_back(case.link(strict), linked, strict)

@@ -34,7 +34,7 @@ test "three weak fields are refused alone, and find most matches with the candid
   linker.compare("given", a => a.given, b => b.given, by_spelling)
   linker.compare("surname", a => a.surname, b => b.surname, by_spelling)
   linker.compare("street", a => a.street, b => b.street, by_spelling)
-  expect linker.link() fails :equal_pairs_rejected(EqualPairs { count: 161, rejected: 159 })
+  expect linker.link() fails :equal_pairs_rejected(EqualPairs { count: 161, rejected: 156 })
 
   linker.compare("postcode", a => a.postcode, b => b.postcode, by_spelling)
   linked = linker.link()
