@@ -1,0 +1,27 @@
+// Checks that a list isn't rejected against its own copy when only one field says much of a pair.
+import ./numbered { Lists, Person, people, searched }
+
+// Each person has a value of their own in one of the `keys`, so the candidates are the true pairs.
+fn expect_none_rejected(everyone: [Person], keys: [Int]) {
+  lists = searched(everyone, everyone, keys)
+  expect lists.candidates.size == everyone.size
+  expect lists.link().with_verdict(:nonmatch).size == 0
+}
+
+fn flag(is_set: Bool) -> Int? {
+  if is_set { 1 } else { 0 }
+}
+
+test "a few people with another country or currency don't get everyone rejected" {
+  (size, few) = each((200, 1), (2000, 3))
+  everyone = people(size, i => [i, flag(i >= size - few), flag(size - 2 * few <= i < size - few)])
+  expect_none_rejected(everyone, [0])
+}
+
+fn with_one_of(size: Size, fields: Size) -> List<Person> {
+  people(size, i => List.filled_by(fields, field => if i % fields == field { i } else { none }))
+}
+
+test "people who each have just one of an email, a phone and a card number aren't rejected" {
+  expect_none_rejected(with_one_of(300, 3), [0, 1, 2])
+}
