@@ -25,3 +25,27 @@ fn with_one_of(size: Size, fields: Size) -> List<Person> {
 test "people who each have just one of an email, a phone and a card number aren't rejected" {
   expect_none_rejected(with_one_of(300, 3), [0, 1, 2])
 }
+
+type ListSize = Size where 2 <= it <= 300
+type Exceptions = List<u16> where it.size <= 5
+type Fields = List<Exceptions> where it.size <= 4
+
+test "no one with a unique email is rejected, however few people differ on the other fields" (
+  size: ListSize,
+  fields: Fields,
+) {
+  everyone = people(size, i => {
+    [some(i)] + fields.map(exceptions => flag(exceptions.any(pick => Int(pick) % size == i)))
+  })
+
+  expect_none_rejected(everyone, [0])
+}
+
+type KeyCount = Size where 1 <= it <= 6
+
+test "no one is rejected because people have their unique values in different fields" (
+  each_has: ListSize,
+  keys: KeyCount,
+) {
+  expect_none_rejected(with_one_of(each_has * keys, keys), List.filled_by(keys, i => i))
+}
