@@ -27,7 +27,8 @@
 - Weights, scores and thresholds are rounded to a hundredth of a bit. A score that's exactly on a threshold gets the better verdict.
 - `different` never has a positive weight. If matches would differ on a field more often than chance pairs do, both are given the rate at which all pairs differ, so its weight is 0.
 - A match needs a score above 0, however good the prior odds are.
-- If fewer than two fields give more than one grade besides `missing`, no pair is a match, whatever `match_from` is. A group is one field here, which counts if any member does. The number of matches is then taken to be half the shorter list, or half the candidates if they're fewer, and that decides who goes to review.
+- Where README.md says that the number of matches is guessed, no pair is a match, whatever `match_from` is. The guess is half the shorter list's records that the weights are learned from, or half the candidates if they're fewer, and that decides who goes to review. A group counts as a field if any member does.
+- With a second field that hardly varies, finding no match means that the candidates' probabilities, by their grades alone, add up to less than a half.
 - A grade that a field's comparison never gave has rates of 0 and a weight of 0.
 - A few imaginary pairs are added to every count, so no weight is infinite, and short lists get cautious weights.
 - The imaginary chance pairs are scaled up like the sample. For `equal`, that goes only by the share of the `equal` candidates whose values are unlike.

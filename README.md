@@ -101,7 +101,7 @@ The lists don't say how you searched, or whether identical records are one perso
 - **The key has to be compared, and every candidate has to agree on a key.** One pair that you add by hand, and that agrees only on sex, makes every record with a sex count. If most of those lack the key, true pairs can be rejected with no warning, so drop such records first.
 - It doesn't notice records that you left out of the search for another reason, such as their age.
 
-**Copies count once.** Records of one list that have the same value in every compared field are taken for one record, and their candidate pairs for one pair. So 100 copies of a customer in each list are one match, and not 10,000. This doesn't apply where [the matches can't be counted](#choosing-fields).
+**Copies count once.** Records of one list that have the same value in every compared field are taken for one record, and their candidate pairs for one pair. So 100 copies of a customer in each list are one match, and not 10,000. This doesn't apply where [the number of matches is guessed](#when-one-field-says-it-all).
 
 - **Records that differ in any compared field aren't copies.** If a customer's orders each have their own date, and you compare it, they can still make strangers match. So merge such records first, or leave the field out.
 - **A much copied record's values are common,** so its own pairs may go to review, or be rejected. If it's nearly the only match, everyone else's values seem rare beside them. Between two lists of 20,000 strangers, 100 copies a side made no strangers match, and 1,000 made 14 pairs match.
@@ -110,10 +110,22 @@ The lists don't say how you searched, or whether identical records are one perso
 
 - **Compare whatever you picked the candidates by.** If they're the pairs that share a postcode, make the postcode a field. Being a candidate isn't evidence by itself, so without that field every true match may score too low.
 - **Use fields that are independent, or [declare them a group](#fields-that-go-together).** A town and its postcode say the same thing, and would count twice. When such fields lead to more matches than records, `link` fails with `:too_many_matches`. Milder cases aren't detected, and can give false matches, even between lists with nobody in common.
-- **Use at least three.** With two, the data can't determine the weights, and matches may be missed. With one, nothing is a match, and the likelier pairs go to review. A field that gives every pair the same grade, or is always missing, doesn't count, and a group counts as one.
+- **Use at least three.** With two, the data can't determine the weights, and matches may be missed. With one, [nothing is a match](#when-one-field-says-it-all), and the likelier pairs go to review.
 - **Tidy a value as you return it,** since rarity goes by `==`.
 - **Return none for a blank or an "unknown", or [grade it `:missing`](#blanks).** Otherwise two of them will agree.
 - **Grade a tolerance as `close`,** and keep `equal` for the same value. If prices within 10% are `equal`, an odd price gets a bonus that it hasn't earned.
+
+## When one field says it all
+
+A shared email may be a match or a coincidence, and only a second field can tell which. So **without a second field, `link` guesses** that there are half as many matches as there could be. Nothing is then a match, and the likelier pairs go to review. It does that in two cases:
+
+- No candidate has two fields that aren't `missing`, as when each person has just one of an email, a phone and a card number. A field that gives every pair the same grade doesn't count, and a group counts as one.
+- The same is true once the fields that hardly vary are set aside, and with them it found no match, or the weights didn't settle. A field *hardly varies* if more than three quarters of all pairs are `equal` on it, or more than three quarters are `close`.
+
+This has limits:
+
+- **Strangers who share a code go to review too,** if the only other field hardly varies.
+- **People can still be rejected if their only field is one that fewer than a tenth of the records have,** or if a few other candidates do have two fields. So where each person has one of several identifiers, compare them as one field.
 
 ## Fields that go together
 
@@ -325,7 +337,8 @@ Of the calls themselves (linkage.stet):
 - **That blanks give the same result as none,** on generated lists and sample sizes (tests/blanks.tests).
 - **That the thresholds stand for the probabilities in `Options`.**
 - **That `link` returns a result at all.** The proofs would hold if it always failed with `:not_settled` or `:too_many_matches`. Many weak fields and few matches can keep the weights from settling.
-- **That fewer than two useful fields make no match,** with a group counting as one, and that `close` gets no bonus.
+- **When the number of matches is guessed,** that nothing then matches, and that lists with unique values aren't rejected against their own copy (tests/own_copy.tests).
+- **That `close` gets no bonus.**
 - **The text** of `weight_table` and `explain`, and the examples above.
 
 The ranges of the options and of `sample_size`, and indexes and sums that aren't proved safe, are checked at run time.

@@ -20,6 +20,9 @@ const tolerance = 1e-5
 const imagined_matches = Counts { equal: 2.0, close: 0.5, different: 0.5 }
 const imagined_chance_pairs = 0.5
 
+// A field hardly varies if more than this share of all pairs agree on it in the same way.
+const most_agreeing = 0.75
+
 // One field's m and u probabilities, among the pairs that aren't missing it. Both are 0 for a grade
 // that its comparison never gave, and neither is for any other.
 pub data Rates { among_matches: ByGrade<F64>, by_chance: ByGrade<F64> }
@@ -51,8 +54,15 @@ pub fn estimate(
 
   distinct = census_with(:once)
   (patterns, pattern_of) = find_patterns(columns, distinct.is_counted)
-  if can_count_matches(all_rates(patterns, distinct), declared) {
-    return settle(patterns, pattern_of, distinct, declared, max_rounds, is_guess: false)
+  overall = all_rates(patterns, distinct)
+
+  // Matches only show themselves by agreeing on several fields at once. Without a second field, the
+  // imagined pairs alone wear their number down to none, so the first guess has to stand. They can
+  // do that against a second field that hardly varies too, so finding none there proves nothing.
+  if has_two_fields(patterns, declared, field => overall[field].tells_pairs_apart()) {
+    is_sure = has_two_fields(patterns, declared, field => overall[field].varies_widely())
+    learned = settle(patterns, pattern_of, distinct, declared, max_rounds, is_guess: false)
+    if is_sure or (learned is some(found) and found.probabilities.sum() >= 0.5) { return learned }
   }
 
   // Fields that say so little are no sign that two records with the same values are one person.
@@ -106,16 +116,22 @@ fn settle(
   none
 }
 
-// Matches only show themselves by agreeing on several fields at once, so it takes two fields that
-// tell pairs apart. With fewer, the first guess has to stand, since the imagined pairs alone would
-// wear it down to none. A group is one field, so the two can't be in the same one.
-fn can_count_matches(rates: [Rates], declared: [Group]) -> Bool {
-  telling = rates.count(field => field.tells_pairs_apart())
-  telling >= 2
-    and not declared.any(group => group.count(field => rates[field].tells_pairs_apart()) == telling)
+// Whether some candidate has two fields that pass a test, and isn't missing them. A group is one
+// field, so the two can't be in the same one.
+fn has_two_fields(patterns: [Pattern], declared: [Group], passes: fn(Int) -> Bool) -> Bool {
+  patterns.any(pattern => {
+    fields = List
+      .filled_by(pattern.grades.size, field => field)
+      .filter(field => pattern.grades[field] != :missing and passes(field))
+    fields.size >= 2 and not declared.any(group => fields.all(field => group.has(field)))
+  })
 }
 
 fn Rates.tells_pairs_apart(self) -> Bool { @grades_given() >= 2 }
+
+fn Rates.varies_widely(self) -> Bool {
+  @tells_pairs_apart() and max(@by_chance.equal, @by_chance.close) <= most_agreeing
+}
 
 fn Rates.grades_given(self) -> Int {
   [@by_chance.equal, @by_chance.close, @by_chance.different].count(rate => rate > 0.0)

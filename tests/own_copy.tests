@@ -49,3 +49,20 @@ test "no one is rejected because people have their unique values in different fi
 ) {
   expect_none_rejected(with_one_of(each_has * keys, keys), List.filled_by(keys, i => i))
 }
+
+test "a field that hardly varies still counts if it shows matches" {
+  everyone = people(200, i => [i, flag(i < 3), flag(3 <= i < 6)])
+  expect searched(everyone, everyone, [0]).link().with_verdict(:match).size == 200
+}
+
+// One record in eight is abroad, so 78% of all pairs agree. With one in seven, 76% do, and with one
+// in six, 72%.
+test "strangers who share a code are only rejected if the other field varies widely" {
+  (one_in, are_all_rejected) = each((8, false), (7, false), (6, true))
+  size = one_in * one_in
+  left = people(10 * size, i => [i, flag(i % one_in == 0)])
+  right = people(10 * size, i => [if i < size { i } else { -i }, flag(i / one_in % one_in == 0)])
+  linked = searched(left, right, [0]).link()
+  expect linked.with_verdict(:match).is_empty()
+  expect linked.with_verdict(:review).is_empty() == are_all_rejected
+}

@@ -81,7 +81,7 @@ fn original(list: [Record], records: [Int], fields: [Int], i: Int) -> Int {
     else panic("it's one of them")
 }
 
-fn Case.link(self, strict: [Int] = []) -> Linkage {
+fn Case.link(self, strict: [Int] = [], match_from: F64 = 0.95) -> Linkage {
   var linker = Linker.new(@left, @right, @candidates)
   for field in 0..@sets.sum(set => set.size) {
     linker.compare("field {field}", a => a[field], b => b[field], (a, b) => lopsided(a, b))
@@ -93,7 +93,12 @@ fn Case.link(self, strict: [Int] = []) -> Linkage {
     if names.size > 1 { linker.group(names) }
   }
 
-  linker.link(Options { max_matches: @candidates.size, check_equal_pairs: false })
+  linker.link(Options {
+    review_from: min(match_from, 0.05),
+    match_from,
+    max_matches: @candidates.size,
+    check_equal_pairs: false,
+  })
 }
 
 fn Case.grade(self, pair: Pair, field: Int) -> Grade {
@@ -200,17 +205,36 @@ fn is_near(learned: ByGrade<F64>, plain: [F64]) -> Bool {
   [0, 1, 2].all(i => (rate(learned, Grade.all[i]) - plain[i]).abs() <= 0.016 * plain[i])
 }
 
-// Whether two or more fields give some pairs one grade and some another, apart from `missing`. A
-// group is one field, which does if any member does.
-fn Case.has_two_fields_that_vary(self) -> Bool {
+// Whether some candidate has two fields that give some pairs one grade and some another, apart from
+// `missing`, and on which at most this share of all pairs agree in the same way. A group is one
+// field, which does if any member does.
+fn Case.has_two_fields_that_vary(self, linked: Linkage, most_agreeing: F64) -> Bool {
   basis = @without_copies()
-  varying = @sets.count(set => set.any(field => {
-    given = basis.candidates.map(pair => @grade(pair, field))
-      + @other_grades(basis, field).map(((grade, _)) => grade)
-    Set.of(given.filter(grade => grade != :missing)).size > 1
-  }))
+  varies = List.filled_by(linked.model.fields.size, field => {
+    matched = @counts(linked, basis, field, [2.0, 0.5, 0.5], _ => 0.0)
+    all = @counts(linked, basis, field, [0.5, 0.5, 0.5], _ => 1.0)
+    all.count(pairs => pairs > 0.0) > 1
+      and rates(all, matched, all)[..2].all(share => share <= most_agreeing)
+  })
 
-  varying >= 2
+  @candidates.any(pair => {
+    @sets.count(set => set.any(field => varies[field] and @grade(pair, field) != :missing)) >= 2
+  })
+}
+
+// Whether the number of matches is the first guess. Where the second field hardly varies, that
+// depends on what a count finds, which only shows in the result.
+fn Case.is_guess(self, linked: Linkage) -> Bool {
+  if not @has_two_fields_that_vary(linked, 1.0) { return true }
+  if @has_two_fields_that_vary(linked, 0.749) { return false }
+
+  // A guess keeps the match threshold out of reach, however little is asked for.
+  eager = @link(match_from: 1e-300).model.thresholds.match_from
+  if eager > 0.01 or not @is_settled(linked, false) { return true }
+
+  found = @without_copies().candidates.sum(pair => @probability(linked, pair))
+  expect found >= 0.49 or @has_two_fields_that_vary(linked, 0.751)
+  false
 }
 
 // Copies are only counted once if the matches can be counted.
@@ -219,13 +243,13 @@ fn Case.basis(self, is_guess: Bool) -> Basis {
 }
 
 // The estimate has settled if one more round would give the same rates and the same prior.
-fn Case.expect_settled(self, linked: Linkage, is_guess: Bool) {
+fn Case.is_settled(self, linked: Linkage, is_guess: Bool) -> Bool {
   basis = @basis(is_guess)
   for i, field in linked.model.fields {
     matched = @counts(linked, basis, i, [2.0, 0.5, 0.5], probability => probability)
     chance = @counts(linked, basis, i, [0.5, 0.5, 0.5], probability => 1.0 - probability)
-    expect is_near(field.among_matches, rates(matched, matched, chance))
-    expect is_near(field.by_chance, rates(chance, matched, chance))
+    if not is_near(field.among_matches, rates(matched, matched, chance)) { return false }
+    if not is_near(field.by_chance, rates(chance, matched, chance)) { return false }
   }
 
   matches = if is_guess {
@@ -236,7 +260,7 @@ fn Case.expect_settled(self, linked: Linkage, is_guess: Bool) {
 
   // One imagined pair is split between the matches and the rest.
   predicted = linked.model.probability(0) * F64(basis.lefts.size * basis.rights.size + 1)
-  expect 0.984 * matches <= predicted <= 1.016 * (matches + 1.0)
+  0.984 * matches <= predicted <= 1.016 * (matches + 1.0)
 }
 
 fn Case.worth_alone(self, linked: Linkage, basis: Basis, pair: Pair, field: Int) -> F64 {
@@ -316,8 +340,8 @@ test "the rates, weights and verdicts are those of the plain model" (
   }
 
   linked = case.link()
-  is_guess = not case.has_two_fields_that_vary()
-  case.expect_settled(linked, is_guess)
+  is_guess = case.is_guess(linked)
+  expect case.is_settled(linked, is_guess)
   case.expect_plain_decisions(linked, is_guess)
 
   strict = List.filled_by(linked.model.fields.size, i => i).filter(field => is_strict[field])
