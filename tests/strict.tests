@@ -1,5 +1,6 @@
 // Checks strict fields on 420 people, of whom the last 20 are the twins of the first 20.
 import linkage { Bits, Decision, Grade, Linkage, Linker, Options, Pair, Verdict }
+import ./numbered
 
 // No comparison sees the id.
 data Person { id: Int, given: Int?, surname: Int?, born: Int?, town: Int? }
@@ -135,6 +136,26 @@ test "pairs that are held back don't count toward max_matches" {
   expect families.linked_with([], options) fails :too_many_matches(320)
   expect families.linked_with(["given"], options) == families.linked_with(["given"])
   expect families.linked_with(["given"], Options { max_matches: 299 }) fails :too_many_matches(300)
+}
+
+test "a strict field doesn't silence the warning about fields that say the same thing" {
+  var people = numbered.drawn(980, [100, 200, 3000, 50])
+  for edit person in people {
+    person.values.push(person.values[3].map(postcode => postcode / 10))
+    if person.id % 20 == 0 { person.values[0] = none }
+  }
+
+  lists = numbered.searched(people[..500], people[480..], [3, 1])
+  var linker = lists.compared()
+  expect lists.candidates.size == 6289
+  expect linker.link() fails :too_many_matches(5037)
+
+  linker.mark_strict("field 0")
+  expect linker.link() fails :too_many_matches(5037)
+  expect linker.link(Options { max_matches: 1000 }).with_verdict(:match).size == 553
+
+  linker.group(["field 3", "field 4"])
+  expect lists.tally(linker.link(), :match) == numbered.Tally { true_pairs: 20, others: 0 }
 }
 
 test "each strict field that differs says so, in a group too, and the first lowers the score" {
