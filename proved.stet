@@ -262,6 +262,18 @@ pub proof fn strict_fields_only_hold_back(
   }
 }
 
+// With the default limit on matches, strict fields neither hide a failure, change it nor cause one.
+pub proof fn strict_fields_change_no_failure(
+  plain: Linker<Record, Record>,
+  marked: Linker<Record, Record>,
+  options: Options,
+) {
+  require plain.strict.size == 0, marked.differs_only_in_strict(plain), options.max_matches is none
+
+  claim if plain.link(options) fails problem { marked.link(options) fails problem }
+  claim if marked.link(options) fails problem { plain.link(options) fails problem }
+}
+
 // `usual` is the same pair's decision with no strict field.
 spec fn is_held_back_or_unchanged(model: Model, decision: Decision, usual: Decision) -> Bool {
   differs = any field, item in usual.evidence {
