@@ -1,7 +1,7 @@
 # Notes
 
 ## Open questions
-- If a pair that's held back kept its score, it could outscore a match, which rule 2 and SPEC.md forbid. So its score is lowered to just under the match threshold, and its probability falls with it. Would you rather it kept its score, with an exception to rule 2?
+None.
 
 ## Rules that must always hold
 1. Every pair that I supply gets exactly one verdict: match, review or nonmatch.
@@ -19,6 +19,7 @@
 13. A pair that's `different` on a strict field is never a match.
 14. A pair that isn't held back has the same score, evidence and verdict as with no strict field.
 15. Adding records that are blank on every field, and are in no candidate pair, changes no score or verdict in a result that I get.
+16. With the default limit on matches, linking fails with strict fields just when it fails without them, and in the same way.
 
 ## Other rules
 - A record may match several others.

@@ -79,7 +79,7 @@ demo/main.stet is a fuller start, with two CSV files of different shapes and a c
 | `match_from` | 0.95 | The probability from which a pair is a match |
 | `review_from` | 0.05 | The probability from which it goes to review, which can't be above `match_from` |
 | `max_rounds` | 10,000 | How many times the rates may be estimated |
-| `max_matches` | The number of records in both lists | Raise it if both lists are full of duplicates. Pairs that are held back don't count |
+| `max_matches` | The number of records in both lists | Raise it if both lists are full of duplicates. Pairs that are held back count toward the default, and in the number that its failure reports. They don't count toward a limit that you set |
 | `check_equal_pairs` | true | Whether `link` may fail with `:equal_pairs_rejected` |
 
 ## How it scores
@@ -309,7 +309,8 @@ Of strict fields, in any result (proved.stet):
 - The model's strict fields are just those that you marked.
 - Two records that your comparison calls `different` on a strict field are never a match.
 - A pair is held back just when it's `different` on a strict field, and would otherwise score enough to match. It then scores 0.01 under the match threshold, and goes to review, or is a nonmatch if the model's two thresholds are equal.
-- If `link` also returns a result with no strict field, then every pair that isn't held back has the same score, evidence and verdict in both, and what's learned is the same. Without a strict field it may fail instead: held pairs don't count toward `max_matches`, so marking one can hide `:too_many_matches`, which is the warning that two fields may say the same thing.
+- If `link` also returns a result with no strict field, then every pair that isn't held back has the same score, evidence and verdict in both, and what's learned is the same.
+- With the default `max_matches`, `link` fails with strict fields just when it fails without them, and with the same problem.
 
 Of `check_equal_pairs` (proved.stet):
 
@@ -330,7 +331,7 @@ Of the calls themselves (linkage.stet):
 
 - **How good the weights are.** The proofs would hold if every weight were 0. The tests recover known rates from generated data, and check the rates, weights and verdicts for small generated lists against a slow, plain model (tests/plain_model.tests). They also check, on generated catalogs, that no field makes chance pairs look like matches on average (tests/evidence.tests). On made-up lists of 1,000 and of 500,000 people, at least 99% of the matches have to be true, and 95% of the true pairs among the candidates have to be matched. For people in households, with a group, those are 99% and 85%, on lists of 20,000 and of 500,000. It hasn't been tried on real labeled data. REVIEWS.md has cases that go wrong with no warning.
 - **That groups apply while the weights are learned,** against the same plain model.
-- **That pairs that are held back don't count toward `max_matches`,** and that marking a field never turns a result into a failure (tests/strict.tests, tests/plain_model.tests).
+- **That pairs that are held back don't count toward a `max_matches` that you set,** and that marking a field then never turns a result into a failure (tests/strict.tests, tests/plain_model.tests).
 - **The sample of other pairs:** that it's as large as `sample_size` allows, reaches all of both lists evenly, leaves out the candidates, and is the same each time.
 - **That records that the search couldn't have found are left out,** and that adding blank ones changes no score or verdict, on generated lists (tests/unsearched.tests).
 - **That copies count once,** on generated lists (tests/copies.tests), and against the plain model.

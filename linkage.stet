@@ -40,7 +40,10 @@ pub data Options {
   review_from: Probability = 0.05,  // A pair that's less likely than this is a nonmatch.
   match_from: Probability = 0.95,
   max_rounds: Size = 10_000,
-  max_matches: Size? = none,       // By default, it's the number of records in both lists together.
+
+  // By default, it's the number of records in both lists together, and pairs that are held back
+  // count toward it too.
+  max_matches: Size? = none,
   check_equal_pairs: Bool = true,  // Whether `link` may fail with :equal_pairs_rejected.
 } where review_from <= match_from
 
@@ -99,6 +102,8 @@ pub type Linker<Left, Right> {
 pub spec fn Linker.has_lists(self, left: [Left], right: [Right]) -> Bool {
   identical(@left, left) and identical(@right, right)
 }
+
+internal spec fn Linker.record_count(self) -> Int { @left.size + @right.size }
 
 // The fields that have been compared, in order.
 pub spec fn Linker.field_names(self) -> [Text] { @columns.map(column => column.name) }
@@ -351,8 +356,14 @@ pub fn Linker.link(self, options: Options = Options {}) -> Linkage fails Problem
 
   // The model takes fields to be independent unless they're a group. Given both a postcode and a
   // town, it can learn to find neighbors instead, and be sure of each one. The sign of that is more
-  // matches than records.
-  matches = decided.count(decision => decision.verdict == :match)
+  // matches than records. Holding pairs back would hide that sign, so they count too, unless the
+  // limit is the caller's own.
+  matches = if options.max_matches is none {
+    decided.count(decision => decision.verdict == :match or decision.is_held_back)
+  } else {
+    decided.count(decision => decision.verdict == :match)
+  }
+
   if matches > (options.max_matches else (@left.size + @right.size)) {
     fail :too_many_matches(matches)
   }
@@ -416,17 +427,17 @@ pub spec fn EqualPairs.are_those_of(self, decided: [Decision]) -> Bool {
   @count == count_equal(decided) and @rejected == count_equal_but_rejected(decided)
 }
 
-spec fn count_agreeing_on_nothing(decided: [Decision]) -> Int {
+internal spec fn count_agreeing_on_nothing(decided: [Decision]) -> Int {
   decided.count(decision => every item in decision.evidence {
     item.finding is :different | :missing
   })
 }
 
-spec fn count_equal(decided: [Decision]) -> Int {
+internal spec fn count_equal(decided: [Decision]) -> Int {
   decided.count(decision => every item in decision.evidence { item.finding is :equal(_) })
 }
 
-spec fn count_equal_but_rejected(decided: [Decision]) -> Int {
+internal spec fn count_equal_but_rejected(decided: [Decision]) -> Int {
   decided.count(decision => {
     decision.verdict == :nonmatch and every item in decision.evidence { item.finding is :equal(_) }
   })

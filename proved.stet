@@ -270,8 +270,75 @@ pub proof fn strict_fields_change_no_failure(
 ) {
   require plain.strict.size == 0, marked.differs_only_in_strict(plain), options.max_matches is none
 
-  claim if plain.link(options) fails problem { marked.link(options) fails problem }
-  claim if marked.link(options) fails problem { plain.link(options) fails problem }
+  claim not (plain.link(options) fails _ and marked.link(options) returns _)
+  claim not (plain.link(options) returns _ and marked.link(options) fails _)
+  claim if plain.link(options) fails a and marked.link(options) fails b { a == b }
+
+  // Each failure depends on counts of the result that there'd be with no checks.
+  unchecked = without_checks(options)
+  checks_only_refuse(plain, options)
+  checks_only_refuse(marked, options)
+  if plain.link(unchecked) returns usual and marked.link(unchecked) returns linked {
+    prove every i, decision in linked.decisions {
+      counts_the_same(decision, usual.decisions[i])
+    } by {
+      rule_of_counting(linked.model, decision, usual.model, usual.decisions[i])
+    }
+
+    counts_are_the_same(linked.decisions, usual.decisions)
+  }
+}
+
+spec fn without_checks(options: Options) -> Options {
+  Options { ..options, max_matches: 1 << 56, check_equal_pairs: false }
+}
+
+proof fn checks_only_refuse(linker: Linker<Record, Record>, options: Options) {
+  require options.max_matches is none
+
+  claim if linker.link(without_checks(options)) fails problem { linker.link(options) fails problem }
+  claim if linker.link(without_checks(options)) returns linked {
+    matches = linked.decisions.count(each => each.verdict == :match or each.is_held_back)
+    if matches > linker.record_count() {
+      linker.link(options) fails :too_many_matches(count) and count == matches
+    } else if options.check_equal_pairs and linker.calls_for_refusal(linked.decisions) {
+      linker.link(options) fails :equal_pairs_rejected(pairs)
+        and pairs.are_those_of(linked.decisions)
+    } else {
+      linker.link(options) succeeds
+    }
+  }
+}
+
+// Whether two decisions add the same to each count that `link` may fail on.
+spec fn counts_the_same(a: Decision, b: Decision) -> Bool {
+  (a.verdict == :match or a.is_held_back) == (b.verdict == :match or b.is_held_back)
+    and a.evidence.size == b.evidence.size
+    and (every field, item in a.evidence { item.finding == b.evidence[field].finding })
+    and (a.verdict == b.verdict or any item in a.evidence { item.finding == :different })
+}
+
+proof fn rule_of_counting(model: Model, decision: Decision, plain: Model, usual: Decision) {
+  require follows(model, decision), follows(plain, usual)
+  require plain.strict.size == 0, identical(model, Model { ..plain, strict: model.strict })
+  require decision.pair == usual.pair
+  require every field, item in decision.evidence { item.finding == usual.evidence[field].finding }
+
+  claim counts_the_same(decision, usual)
+
+  rule_of_holding_back(model, decision, plain, usual)
+}
+
+proof fn counts_are_the_same(a: [Decision], b: [Decision]) {
+  require a.size == b.size, every i, decision in a { counts_the_same(decision, b[i]) }
+
+  claim a.count(each => each.verdict == :match or each.is_held_back)
+    == b.count(each => each.verdict == :match or each.is_held_back)
+  claim linkage.count_agreeing_on_nothing(a) == linkage.count_agreeing_on_nothing(b)
+  claim linkage.count_equal(a) == linkage.count_equal(b)
+  claim linkage.count_equal_but_rejected(a) == linkage.count_equal_but_rejected(b)
+
+  if a.size > 0 { counts_are_the_same(a[..a.size - 1], b[..b.size - 1]) }
 }
 
 // `usual` is the same pair's decision with no strict field.

@@ -131,7 +131,7 @@ test "twins that would only go to review aren't held back" {
   expect strict.decisions.all(each => strict.explain(each) == usual.explain(each))
 }
 
-test "pairs that are held back don't count toward max_matches" {
+test "pairs that are held back don't count toward a max_matches that the caller set" {
   options = Options { max_matches: 300 }
   expect families.linked_with([], options) fails :too_many_matches(320)
   expect families.linked_with(["given"], options) == families.linked_with(["given"])
