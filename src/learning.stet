@@ -52,27 +52,31 @@ pub fn estimate(
 ) -> Estimate? {
   require not columns.is_empty()
 
+  claim if result is some(learned) { learned.rates.size == columns.size }
+
   distinct = census_with(:once)
   (patterns, pattern_of) = find_patterns(columns, distinct.is_counted)
-  overall = all_rates(patterns, distinct)
+  overall = all_rates(columns.size, patterns, distinct)
 
   // Matches only show themselves by agreeing on several fields at once. Without a second field, the
   // imagined pairs alone wear their number down to none, so the first guess has to stand. They can
   // do that against a second field that hardly varies too, so finding none there proves nothing.
   if has_two_fields(patterns, declared, field => overall[field].tells_pairs_apart()) {
     is_sure = has_two_fields(patterns, declared, field => overall[field].varies_widely())
-    learned = settle(patterns, pattern_of, distinct, declared, max_rounds, is_guess: false)
+    learned =
+      settle(columns.size, patterns, pattern_of, distinct, declared, max_rounds, is_guess: false)
     if is_sure or (learned is some(found) and found.probabilities.sum() >= 0.5) { return learned }
   }
 
   // Fields that say so little are no sign that two records with the same values are one person.
   whole = census_with(:each_time)
   (all_patterns, all_of) = find_patterns(columns, whole.is_counted)
-  settle(all_patterns, all_of, whole, declared, max_rounds, is_guess: true)
+  settle(columns.size, all_patterns, all_of, whole, declared, max_rounds, is_guess: true)
 }
 
 // With `is_guess`, the number of matches stays at the first guess.
 fn settle(
+  field_count: Size,
   take patterns: List<Pattern>,
   pattern_of: [Int],
   counted: Census,
@@ -80,22 +84,20 @@ fn settle(
   max_rounds: Size,
   is_guess: Bool,
 ) -> Estimate? {
+  claim if result is some(learned) { learned.rates.size == field_count }
+
   pair_count = F64(counted.left_size) * F64(counted.right_size)
 
   // The first guess is half as many matches as there could be, if neither list had duplicates.
-  var matches = F64(
-    min(
-      counted.is_counted.count(is_counted => is_counted),
-      min(counted.left_size, counted.right_size),
-    )
-  ) / 2.0
+  candidates = counted.is_counted.count(is_counted => is_counted)
+  var matches = F64(min(candidates, min(counted.left_size, counted.right_size))) / 2.0
 
   // One imagined pair keeps the odds from being 0 or infinite. It's split as the first guess is, so
   // that it doesn't move the odds where the data doesn't.
   imagined_share = (matches + 0.5) / (pair_count + 1.0)
 
   for round in 1..=max_rounds {
-    rates = all_rates(patterns, counted)
+    rates = all_rates(field_count, patterns, counted)
     prior_odds = (matches + imagined_share) / (pair_count - matches + 1.0 - imagined_share)
     change = update_probabilities(edit patterns, rates, declared, prior_odds)
 
@@ -199,8 +201,8 @@ fn ratio(among_matches: F64, by_chance: F64) -> F64 {
 }
 
 // This is the maximization step.
-fn all_rates(patterns: [Pattern], counted: Census) -> List<Rates> {
-  List.filled_by(counted.others.size, field => count_rates(patterns, field, counted.others[field]))
+fn all_rates(field_count: Size, patterns: [Pattern], counted: Census) -> List<Rates> {
+  List.filled_by(field_count, field => count_rates(patterns, field, counted.others[field]))
 }
 
 fn count_rates(patterns: [Pattern], field: Int, others: Others) -> Rates {

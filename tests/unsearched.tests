@@ -1,5 +1,4 @@
 // Checks that records that the search couldn't have found don't cost other people their matches.
-import arrays
 import linkage { Grade, Linker, Options, Pair }
 import ./numbered { Lists, Person, drawn, people, searched }
 
@@ -84,9 +83,11 @@ fn scored(
 }
 
 fn blanked(records: [Record]) -> List<Record> {
-  records.map(record => arrays.map(record, held => {
-    if held is some(value) and value < 0 { held } else { none }
-  }))
+  records.map(record => [if_blank(record[0]), if_blank(record[1]), if_blank(record[2])])
+}
+
+fn if_blank(held: Few?) -> Few? {
+  if held is some(value) and value < 0 { held } else { none }
 }
 
 type SampleSize = Size where 1 <= it <= 50
