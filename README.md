@@ -90,7 +90,7 @@ What happens by chance is learned from the pairs that aren't candidates too, so 
 
 An agreement between unlike values, such as a `close`, is never thought rarer than half a pair in that sample. So in long lists, an email with a typo is worth far less than the same email, unless you raise `sample_size`.
 
-Two lists of 500,000 records, with 4.2 million candidates and five cheap comparisons, took about 2 seconds and 1.1 GB (trials/bench.stet). A group or a strict field adds little to either.
+Two lists of 500,000 records, with 4.2 million candidates and five cheap comparisons, took about 3 seconds and 1.1 GB (trials/bench.stet). A group or a strict field adds little to either.
 
 ## Which records it learns from
 
@@ -329,7 +329,7 @@ Of the calls themselves (linkage.stet):
 
 ## What's only tested
 
-- **How good the weights are.** The proofs would hold if every weight were 0. The tests recover known rates from generated data, and check the rates, weights and verdicts for small generated lists against a slow, plain model (tests/plain_model.tests). They also check, on generated catalogs, that no field makes chance pairs look like matches on average (tests/evidence.tests). On made-up lists of 1,000 and of 500,000 people, at least 99% of the matches have to be true, and 95% of the true pairs among the candidates have to be matched. For people in households, with a group, those are 99% and 85%, on lists of 20,000 and of 500,000. It hasn't been tried on real labeled data. REVIEWS.md has cases that go wrong with no warning.
+- **How good the weights are.** The proofs would hold if every weight were 0. The tests recover known rates from generated data, and check the rates, weights and verdicts for small generated lists against a slow, plain model (tests/plain_model.tests). They also check, on generated catalogs, that no field makes chance pairs look like matches on average (tests/evidence.tests). On made-up lists of 1,000 and of 500,000 people, at least 99% of the matches have to be true, and 95% of the true pairs among the candidates have to be matched. For people in households, with a group, those are 99% and 85%, on lists of 20,000 and of 500,000. It hasn't been tried on real labeled data. The limits given above can still give wrong verdicts with no warning.
 - **That groups apply while the weights are learned,** against the same plain model.
 - **That pairs that are held back don't count toward a `max_matches` that you set,** and that marking a field then never turns a result into a failure (tests/strict.tests, tests/plain_model.tests).
 - **The sample of other pairs:** that it's as large as `sample_size` allows, reaches all of both lists evenly, leaves out the candidates, and is the same each time.

@@ -1,5 +1,7 @@
 # Reviews
 
+Bugs 1 to 4 and gaps 1 and 7 have since been fixed, within the limits that README.md gives.
+
 ## 2027-01-07, at ab2e86c
 
 Two bugs were found. Both give wrong verdicts with no warning, and neither involves a group or a strict field. Below, every comparison is `linkage.exactly`, and the options and `sample_size` are the defaults, unless it says otherwise.
