@@ -1,6 +1,6 @@
 // Checks that the copies of a record don't change other people's verdicts.
 import linkage { Options }
-import ./numbered { Person, Tally, drawn, searched }
+import ./helpers { Person, Tally, drawn, searched }
 
 test "100 copies of one customer match each other, and don't make strangers match" {
   set_time_limit(120s)

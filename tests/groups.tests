@@ -1,76 +1,35 @@
 // Checks groups of fields on 600 people who live in households of three.
-import linkage { Bits, Decision, Linkage, Linker, Options, Pair, Verdict }
+import linkage { Bits, Decision, Linkage, Linker, Options }
+import ./helpers { Lists, Person, Tally, is_near, people, searched }
 
-// No comparison sees the id.
-data Person { id: Int, given: Int, born: Int, surname: Int, street: Int?, postcode: Int }
+const field_names: List<Text> = ["given", "born", "surname", "street", "postcode"]
+const home_group: List<Text> = ["surname", "street", "postcode"]
 
-const everyone: List<Person> = List.filled_by(600, id => {
+// The positions of some of those fields.
+const born = 1
+const surname = 2
+const street = 3
+const postcode = 4
+
+const everyone: List<Person> = people(600, id => {
   home = id / 3
-  Person {
-    id,
-    given: id % 41,
-    born: id % 101,
-    surname: home % 67,
-    street: home,
-    postcode: home / 10,
-  }
+  [id % 41, id % 101, home % 67, home, home / 10]
 })
 
 // One person of each household is in both lists.
 const lefts: List<Person> = everyone.filter(person => person.id % 3 != 0)
 const rights: List<Person> = everyone.filter(person => person.id % 3 != 1)
+const households: Lists = searched(lefts, rights, [postcode])
 
-const home_group: List<Text> = ["surname", "street", "postcode"]
-
-fn pairs_where<T>(left: [T], right: [T], is_candidate: fn(T, T) -> Bool) -> List<Pair> {
-  var pairs = List<Pair>()
-  for i, a in left {
-    for j, b in right {
-      if is_candidate(a, b) { pairs.push(Pair { left: i, right: j }) }
-    }
-  }
-
-  pairs
+fn compared(lists: Lists) -> Linker<Person, Person> {
+  lists.compared_as(field_names, linkage.exactly)
 }
 
-data Lists { left: List<Person>, right: List<Person>, candidates: List<Pair> }
-
-fn by_postcode(left: [Person], right: [Person]) -> Lists {
-  Lists { left, right, candidates: pairs_where(left, right, (a, b) => a.postcode == b.postcode) }
-}
-
-const households: Lists = by_postcode(lefts, rights)
-
-fn Lists.compared(self) -> Linker<Person, Person> {
-  var linker = Linker.new(@left, @right, @candidates)
-  linker.compare("given", a => some(a.given), b => some(b.given), linkage.exactly)
-  linker.compare("born", a => some(a.born), b => some(b.born), linkage.exactly)
-  linker.compare("surname", a => some(a.surname), b => some(b.surname), linkage.exactly)
-  linker.compare("street", a => a.street, b => b.street, linkage.exactly)
-  linker.compare("postcode", a => some(a.postcode), b => some(b.postcode), linkage.exactly)
-  linker
-}
-
-fn Lists.linked_with(self, names: [Text]) -> Linkage {
-  var linker = @compared()
-  linker.group(names)
+fn linked_with(lists: Lists, group: [Text]) -> Linkage {
+  var linker = compared(lists)
+  linker.group(group)
   linker.link()
 }
-
-// Returns the decision for the two people with these ids.
-fn Lists.decision(self, linked: Linkage, left: Int, right: Int) -> Decision {
-  linked.decisions.first_where(each => {
-    @left[each.pair.left].id == left and @right[each.pair.right].id == right
-  }) else panic("they're a candidate")
-}
-
-// Returns how many candidates have a verdict, and how many of those are true pairs.
-fn Lists.tally(self, linked: Linkage, verdict: Verdict) -> (Int, Int) {
-  found = linked.with_verdict(verdict)
-  (found.size, found.count(each => @left[each.pair.left].id == @right[each.pair.right].id))
-}
-
-fn is_near(found: Bits, expected: Bits) -> Bool { (found - expected).abs() <= 0.05 }
 
 // A weight that's expected to be 0 has to be exactly that.
 fn expect_weights(decision: Decision, expected: [Bits]) {
@@ -89,15 +48,15 @@ fn covers(linked: Linkage, decision: Decision) -> List<Text> {
 }
 
 test "with no group, housemates match" {
-  matches = households.compared().link().with_verdict(:match)
-  ids = matches.map(each => (lefts[each.pair.left].id, rights[each.pair.right].id))
+  matches = compared(households).link().with_verdict(:match)
+  ids = matches.map(each => households.ids(each))
   expect ids.size == 800 and ids.count(((a, b)) => a != b and a / 3 == b / 3) == 600
 }
 
 test "with the home group, only the true pairs match" {
-  linked = households.linked_with(home_group)
-  expect households.tally(linked, :match) == (200, 200)
-  expect households.tally(linked, :nonmatch) == (7800, 0)
+  linked = linked_with(households, home_group)
+  expect households.tally(linked, :match) == Tally { true_pairs: 200, others: 0 }
+  expect households.tally(linked, :nonmatch) == Tally { true_pairs: 0, others: 7800 }
 
   same = households.decision(linked, 2, 2)
   expect is_near(same.score, 20.28)
@@ -113,25 +72,29 @@ test "with the home group, only the true pairs match" {
   expect_weights(housemates, [-8.62, -8.64, 0, 8.05, 0])
 }
 
-fn with_rare_surname(person: Person) -> Person {
-  if person.id == 8 { Person { ..person, surname: 1000 } } else { person }
+fn with_rare_surname(take person: Person) -> Person {
+  if person.id == 8 { person.values[surname] = 1000 }
+  person
 }
 
-fn as_on_the_right(person: Person) -> Person {
-  if person.id == 2 { return Person { ..person, street: none } }
-  if person.id % 30 != 5 { return with_rare_surname(person) }
-  Person { ..person, street: 1000 + person.id, postcode: 1000 + person.id }
+fn as_on_the_right(take person: Person) -> Person {
+  if person.id == 2 { person.values[street] = none }
+  if person.id % 30 == 5 {
+    person.values[street] = 1000 + person.id
+    person.values[postcode] = 1000 + person.id
+  }
+
+  with_rare_surname(person)
 }
 
 test "the field that counts is picked pair by pair, and every difference counts" {
-  (left, right) = (lefts.map(with_rare_surname), rights.map(as_on_the_right))
-  candidates =
-    pairs_where(left, right, (a, b) => a.postcode == b.postcode or a.surname == b.surname)
-  lists = Lists { left, right, candidates }
-  linked = lists.linked_with(home_group)
-  expect lists.tally(linked, :match) == (180, 180)
-  expect lists.tally(linked, :review) == (20, 20)
-  expect lists.tally(linked, :nonmatch) == (9024, 0)
+  left = lefts.map(person => with_rare_surname(person))
+  right = rights.map(person => as_on_the_right(person))
+  lists = searched(left, right, [postcode, surname])
+  linked = linked_with(lists, home_group)
+  expect lists.tally(linked, :match) == Tally { true_pairs: 180, others: 0 }
+  expect lists.tally(linked, :review) == Tally { true_pairs: 20, others: 0 }
+  expect lists.tally(linked, :nonmatch) == Tally { true_pairs: 0, others: 9024 }
   expect linked.with_verdict(:review).all(each => lists.left[each.pair.left].id % 30 == 5)
 
   no_street = lists.decision(linked, 2, 2)
@@ -151,20 +114,22 @@ test "the field that counts is picked pair by pair, and every difference counts"
 }
 
 test "with the home group, lists that only hold each other's housemates have no matches" {
-  lists = by_postcode(
+  lists = searched(
     everyone.filter(person => person.id % 3 == 0),
     everyone.filter(person => person.id % 3 == 1),
+    [postcode],
   )
 
-  expect lists.tally(lists.compared().link(), :match) == (200, 0)
-  expect lists.tally(lists.linked_with(home_group), :nonmatch) == (2000, 0)
+  expect lists.tally(compared(lists).link(), :match) == Tally { true_pairs: 0, others: 200 }
+  expect lists.tally(linked_with(lists, home_group), :nonmatch)
+    == Tally { true_pairs: 0, others: 2000 }
 }
 
 test "a field that's compared twice, after a group, agrees once and differs twice" {
-  var linker = households.compared()
+  var linker = compared(households)
   linker.group(home_group)
   verdicts = linker.link().decisions.map(each => each.verdict)
-  linker.compare("again", a => some(a.born), b => some(b.born), linkage.exactly)
+  linker.compare("again", a => a.values[born], b => b.values[born], linkage.exactly)
   linker.group(["again", "born"])
   linked = linker.link()
   expect linked.decisions.map(each => each.verdict) == verdicts
@@ -181,11 +146,11 @@ test "a field that's compared twice, after a group, agrees once and differs twic
 }
 
 test "a group of all the fields is one field, which makes no match" {
-  var linker = households.compared()
+  var linker = compared(households)
   linker.group(["given", "born"] + home_group)
   linked = linker.link(Options { match_from: 0.1 })
-  expect households.tally(linked, :review) == (200, 200)
-  expect households.tally(linked, :nonmatch) == (7800, 0)
+  expect households.tally(linked, :review) == Tally { true_pairs: 200, others: 0 }
+  expect households.tally(linked, :nonmatch) == Tally { true_pairs: 0, others: 7800 }
 
   same = households.decision(linked, 2, 2)
   expect is_near(same.score, 7.70)
@@ -195,38 +160,34 @@ test "a group of all the fields is one field, which makes no match" {
 test "a group tells pairs apart if any member does, and a field that never varies is no second" {
   var linker = Linker.new(lefts, rights, households.candidates)
   linker.compare("country", _ => some(1), _ => some(1), linkage.exactly)
-  linker.compare("born", a => some(a.born), b => some(b.born), linkage.exactly)
-  linker.compare("street", a => a.street, b => b.street, linkage.exactly)
+  linker.compare("born", a => a.values[born], b => b.values[born], linkage.exactly)
+  linker.compare("street", a => a.values[street], b => b.values[street], linkage.exactly)
   (names, matches) = each((["country", "street"], 200), (["born", "street"], 0))
   linker.group(names)
-  expect households.tally(linker.link(Options { match_from: 0.5 }), :match) == (matches, matches)
+  linked = linker.link(Options { match_from: 0.5 })
+  expect households.tally(linked, :match) == Tally { true_pairs: matches, others: 0 }
 }
 
 test "a birth date and its year don't make strangers match once they're a group" {
-  left = List.filled_by(400, i => i)
-  right = List.filled_by(400, i => 400 + i)
-  candidates = pairs_where(left, right, (a, b) => a % 301 / 10 == b % 301 / 10)
-  var linker = Linker.new(left, right, candidates)
-  linker.compare("given", a => some(a % 41), b => some(b % 41), linkage.exactly)
-  linker.compare("surname", a => some(a % 53), b => some(b % 53), linkage.exactly)
-  linker.compare("born", a => some(a % 301), b => some(b % 301), linkage.exactly)
-  linker.compare("year", a => some(a % 301 / 10), b => some(b % 301 / 10), linkage.exactly)
+  strangers = people(800, i => [i % 41, i % 53, i % 301, i % 301 / 10])
+  lists = searched(strangers[..400], strangers[400..], [3])
+  var linker = lists.compared_as(["given", "surname", "born", "year"], linkage.exactly)
   expect linker.link().with_verdict(:match).size == 499
 
   linker.group(["born", "year"])
-  expect candidates.size == 4990 and linker.link().with_verdict(:nonmatch).size == 4990
+  expect lists.candidates.size == 4990 and linker.link().with_verdict(:nonmatch).size == 4990
 }
 
 test "the order of a group's names makes no difference" {
-  usual = households.linked_with(home_group)
-  shuffled = households.linked_with(["postcode", "surname", "street"])
+  usual = linked_with(households, home_group)
+  shuffled = linked_with(households, ["postcode", "surname", "street"])
   expect shuffled == usual and shuffled.weight_table() == usual.weight_table()
   expect shuffled.explain(households.decision(shuffled, 2, 2))
     == usual.explain(households.decision(usual, 2, 2))
 }
 
 test "groups are listed in the order declared, each with its fields in the order compared" {
-  var linker = households.compared()
+  var linker = compared(households)
   linker.group(["postcode", "street", "surname"])
   linker.group(["born", "given"])
   linked = linker.link()
@@ -239,26 +200,26 @@ test "groups are listed in the order declared, each with its fields in the order
 }
 
 test "a field's name can't break the line for its group" {
-  var linker = households.compared()
-  linker.compare("year\nborn", a => some(a.born), b => some(b.born), linkage.exactly)
+  var linker = compared(households)
+  linker.compare("year\nborn", a => a.values[born], b => b.values[born], linkage.exactly)
   linker.group(["born", "year\nborn"])
   expect linker.link().weight_table().ends_with("\ntogether: born, year\u{fffd}born\n")
 }
 
 test "a group that's refused changes nothing" {
-  var linker = households.compared()
+  var linker = compared(households)
   linker.group(home_group)
   expect linker.group([]) fails :too_few_names
   expect linker.group(["town"]) fails :too_few_names
   expect linker.group(["street", "town", "county"]) fails :no_such_field("town")
   expect linker.group(["given", "given"]) fails :already_grouped("given")
   expect linker.group(["given", "street", "postcode"]) fails :already_grouped("street")
-  expect linker.link() == households.linked_with(home_group)
+  expect linker.link() == linked_with(households, home_group)
   expect linker.group(["given", "born"]) succeeds
 }
 
 test "each problem is looked for in all the names before the next, and gives the first at fault" {
-  var linker = households.compared()
+  var linker = compared(households)
   linker.group(home_group)
   expect linker.group(["given", "given", "town"]) fails :no_such_field("town")
   expect linker.group(["postcode", "street"]) fails :already_grouped("postcode")

@@ -1,5 +1,5 @@
 // Checks lists that have far more pairs than the sample does.
-import ./numbered { Tally, drawn, people, searched }
+import ./helpers { Tally, drawn, people, searched }
 
 test "the few people who are in two long lists match by a unique email, sex and year" {
   set_time_limit(120s)

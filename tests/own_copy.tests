@@ -1,5 +1,5 @@
 // Checks that a list isn't rejected against its own copy when only one field says much of a pair.
-import ./numbered { Lists, Person, people, searched }
+import ./helpers { Lists, Person, people, searched }
 
 // Each person has a value of their own in one of the `keys`, so the candidates are the true pairs.
 fn expect_none_rejected(everyone: [Person], keys: [Int]) {

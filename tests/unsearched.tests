@@ -1,6 +1,6 @@
 // Checks that records that the search couldn't have found don't cost other people their matches.
 import linkage { Grade, Linker, Options, Pair }
-import ./numbered { Lists, Person, drawn, people, searched }
+import ./helpers { Lists, Person, drawn, people, searched }
 
 test "people match by a postcode that only one in ten has" {
   set_time_limit(120s)
