@@ -1,13 +1,7 @@
+import ./tests/helpers { all_pairs, within_one }
+
 // Each of a record's three fields is a number, or missing.
 type Record = [Int?; 3]
-
-fn within_one(a: Int, b: Int) -> Grade {
-  if a == b { :equal } else if (a - b).abs() == 1 { :close } else { :different }
-}
-
-fn all_pairs(left_size: Size, right_size: Size) -> List<Pair> {
-  List.filled_by(left_size * right_size, i => Pair { left: i / right_size, right: i % right_size })
-}
 
 fn linked(
   left: [Record],

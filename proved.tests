@@ -1,8 +1,10 @@
+import ./tests/helpers { all_pairs }
+
 // The claims on link_lists only speak of calls that succeed, so this shows that there are some.
 test "the function that the rules are proved of links a list with its own copy" {
   names: List<Text> = ["a", "b", "c"]
   records = List.filled_by(10, i => Map.of(names, name => (name, i)))
-  candidates = List.filled_by(100, i => Pair { left: i / 10, right: i % 10 })
+  candidates = all_pairs(10, 10)
   linked = link_lists(
     records,
     records,

@@ -1,9 +1,6 @@
 import ./census { Others }
 import ./grades { ByGrade }
-
-fn within_one(a: Int, b: Int) -> Grade {
-  if a == b { :equal } else if (a - b).abs() == 1 { :close } else { :different }
-}
+import /tests/helpers { by_name_or_initial, within_one }
 
 fn pairs(positions: [(Int, Int)]) -> Set<Pair> {
   Set.of(positions.map(((left, right)) => Pair { left, right }))
@@ -80,16 +77,9 @@ test "`equal` rests on the sample only as far as the candidates are equal on unl
   expect scales.different > 190.0 and scales.equal == 1.0 + (scales.different - 1.0) * share
 }
 
-// A negative number is a blank. 0 stands for an initial, which says nothing against another. On the
-// left it's close to any name, and on the right it differs.
-fn by_name(a: Int, b: Int) -> Grade {
-  if a < 0 or b < 0 or (a == 0 and b == 0) { return :missing }
-  if a == 0 { :close } else if a == b { :equal } else { :different }
-}
-
 test "a value that's only missing against itself stays in the sample, and a blank doesn't" {
   names: List<Int?> = [-1, 0, 7]
-  expect compare("name", names, names, pairs([]), 4, by_name).others()
+  expect compare("name", names, names, pairs([]), 4, by_name_or_initial).others()
     == exact(Counts { equal: 1.0, close: 1.0, different: 1.0 })
 }
 
@@ -119,7 +109,7 @@ test "where each record has its own placeholder, finding them takes at most two 
   var calls = 0
   column = compare("name", values[..1000], values[1000..], pairs([]), 100, (a, b) => {
     calls += 1
-    by_name(a, b)
+    by_name_or_initial(a, b)
   })
 
   expect column.others() == exact(Counts { equal: 0.0, close: 0.0, different: 100.0 })

@@ -1,6 +1,7 @@
 // Checks that no finding is worth more than it can be, however the weights were worked out.
-import linkage { Grade, Linkage, Linker, Pair }
+import linkage { Grade, Linkage, Linker }
 import random
+import ./helpers { all_pairs }
 
 data Product { id: Int, name: Int?, code: Int?, brand: Int, price: Int }
 
@@ -9,11 +10,7 @@ fn within_percent(a: Int, b: Int, percent: Int) -> Grade {
 }
 
 fn linked(left: [Product], right: [Product], close_percent: Int) -> Linkage {
-  candidates = List.filled_by(left.size * right.size, i => {
-    Pair { left: i / right.size, right: i % right.size }
-  })
-
-  var linker = Linker.new(left, right, candidates)
+  var linker = Linker.new(left, right, all_pairs(left.size, right.size))
   linker.compare("name", a => a.name, b => b.name, linkage.exactly)
   linker.compare("code", a => a.code, b => b.code, linkage.exactly)
   linker.compare("brand", a => a.brand, b => b.brand, linkage.exactly)

@@ -20,6 +20,10 @@ pub fn drawn(count: Size, ranges: [Int], seed: Int = 1) -> List<Person> {
   }))
 }
 
+pub fn all_pairs(left_size: Size, right_size: Size) -> List<Pair> {
+  List.filled_by(left_size * right_size, i => Pair { left: i / right_size, right: i % right_size })
+}
+
 // The candidates are the pairs that share a value in any of the fields at these positions.
 pub fn searched(left: [Person], right: [Person], keys: [Int]) -> Lists {
   var candidates = Set<Pair>()
@@ -37,6 +41,19 @@ pub fn searched(left: [Person], right: [Person], keys: [Int]) -> Lists {
   }
 
   Lists { left, right, candidates: candidates.keys() }
+}
+
+// A negative number is a blank.
+pub fn within_one(a: Int, b: Int) -> Grade {
+  if a < 0 or b < 0 { return :missing }
+  if a == b { :equal } else if (a - b).abs() == 1 { :close } else { :different }
+}
+
+// A negative number is a blank. 0 stands for an initial, which isn't a blank, though it says
+// nothing against another. On the left it's close to any name, and on the right it differs.
+pub fn by_name_or_initial(a: Int, b: Int) -> Grade {
+  if a < 0 or b < 0 or (a == 0 and b == 0) { return :missing }
+  if a == 0 { :close } else { linkage.exactly(a, b) }
 }
 
 // `names` has one for each of a person's values, and `grade` compares them all.

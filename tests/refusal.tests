@@ -1,21 +1,21 @@
 // Checks when `link` refuses to reject the candidates that are equal on every field.
 import linkage { EqualPairs, Grade, Linkage, Linker, Options, Pair, Verdict }
 import random
+import ./helpers { Lists, all_pairs, people, within_one }
 
-// Links the numbers below `size` with themselves. Each field is the remainder by one divisor.
+// A list of `size` people and its own copy. Each field is the remainder of the id by one divisor.
+fn with_own_copy(size: Size, divisors: [Int], candidates: [Pair]) -> Lists {
+  everyone = people(size, id => divisors.map(divisor => some(id % divisor)))
+  Lists { left: everyone, right: everyone, candidates }
+}
+
 fn linked(
   size: Size,
   divisors: [Int],
   candidates: [Pair],
   options: Options = Options {},
 ) -> Linkage {
-  numbers = List.filled_by(size, i => i)
-  var linker = Linker.new(numbers, numbers, candidates)
-  for field, divisor in divisors {
-    linker.compare("field {field}", a => some(a % divisor), b => some(b % divisor), linkage.exactly)
-  }
-
-  linker.link(options)
+  with_own_copy(size, divisors, candidates).compared().link(options)
 }
 
 // The pairs of 2,002 records that share `i / 2`.
@@ -33,25 +33,17 @@ test "a list isn't rejected against its own copy because the candidates' key was
 }
 
 test "with the candidates' key compared too, the list matches its own copy" {
-  numbers = List.filled_by(2002, i => i)
-  var linker = Linker.new(numbers, numbers, sharing_half)
-  for divisor in [7, 11, 13] {
-    linker.compare("{divisor}", a => some(a % divisor), b => some(b % divisor), linkage.exactly)
-  }
-
-  linker.compare("key", a => some(a / 2), b => some(b / 2), linkage.exactly)
+  lists = with_own_copy(2002, [7, 11, 13], sharing_half)
+  var linker = lists.compared()
+  linker.compare("key", a => some(a.id / 2), b => some(b.id / 2), linkage.exactly)
   expect linker.link().decisions.map(decision => decision.verdict)
     == sharing_half.map(pair => if pair.left == pair.right { Verdict.match } else { :nonmatch })
 }
 
 test "a covered field still agrees, so a group doesn't keep the refusal from firing" {
-  numbers = List.filled_by(2002, i => i)
-  var linker = Linker.new(numbers, numbers, sharing_half)
-  for divisor in [7, 11, 13] {
-    linker.compare("{divisor}", a => some(a % divisor), b => some(b % divisor), linkage.exactly)
-  }
-
-  linker.group(["7", "11"])
+  lists = with_own_copy(2002, [7, 11, 13], sharing_half)
+  var linker = lists.compared()
+  linker.group(["field 0", "field 1"])
   unchecked = linker.link(Options { check_equal_pairs: false })
   expect unchecked.model.covered_by(unchecked.decisions[0], 0) == 1
   expect linker.link() fails :equal_pairs_rejected(EqualPairs { count: 2002, rejected: 2002 })
@@ -80,7 +72,7 @@ test "there's no refusal if no candidate is equal on every field" {
 }
 
 test "there's no refusal if more than half of all the pairs are candidates" {
-  half = List.filled_by(45_000, i => Pair { left: i / 300, right: i % 300 })
+  half = all_pairs(150, 300)
   expect linked(300, [2, 3, 5], half) fails :equal_pairs_rejected(EqualPairs {
     count: 1500,
     rejected: 1500,
@@ -92,12 +84,6 @@ test "there's no refusal if more than half of all the pairs are candidates" {
 
 test "weights that haven't settled are reported in place of the refusal" {
   expect linked(2002, [7, 11, 13], sharing_half, Options { max_rounds: 1 }) fails :not_settled(1)
-}
-
-// It gives all four grades.
-fn within_one(a: Int, b: Int) -> Grade {
-  if a < 0 or b < 0 { return :missing }
-  if a == b { :equal } else if (a - b).abs() == 1 { :close } else { :different }
 }
 
 // With so few values, records often agree.

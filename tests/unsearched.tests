@@ -1,6 +1,6 @@
 // Checks that records that the search couldn't have found don't cost other people their matches.
-import linkage { Grade, Linker, Options, Pair }
-import ./helpers { Lists, Person, drawn, people, searched }
+import linkage { Linker, Options, Pair }
+import ./helpers { Lists, Person, by_name_or_initial, drawn, people, searched }
 
 test "people match by a postcode that only one in ten has" {
   set_time_limit(120s)
@@ -61,12 +61,6 @@ fn with_a_key(everyone: [Person], keys: [Int]) -> List<Person> {
   everyone.filter(person => keys.any(key => person.values[key] is not none))
 }
 
-// 0 stands for an initial. It isn't a blank, though it says nothing against another initial.
-fn by_name(a: Int, b: Int) -> Grade {
-  if a < 0 or b < 0 or (a == 0 and b == 0) { return :missing }
-  if a == b { :equal } else if a == 0 or b == 0 { :close } else { :different }
-}
-
 fn scored(
   left: [Record],
   right: [Record],
@@ -75,7 +69,13 @@ fn scored(
 ) -> List<(linkage.Bits, linkage.Verdict)> {
   var linker = Linker.new(left, right, candidates)
   for i in 0..3 {
-    linker.compare("field {i}", a => a[i], b => b[i], (a, b) => by_name(a, b), sample_size)
+    linker.compare(
+      "field {i}",
+      a => a[i],
+      b => b[i],
+      (a, b) => by_name_or_initial(a, b),
+      sample_size,
+    )
   }
 
   linked = linker.link(Options { max_matches: candidates.size, check_equal_pairs: false })
