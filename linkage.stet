@@ -465,7 +465,7 @@ fn learn(columns: [Column], candidates: Set<Pair>, declared: [Group], options: O
   var thresholds = verdicts.thresholds_at(options.review_from, options.match_from, prior)
 
   // A guess at the number of matches is enough for a review, but not for a match.
-  if estimate.is_guess {
+  if estimate.method == :guessing {
     out_of_reach = fields.sum(field => weights.best_weight(field)) + 0.01
     thresholds.match_from = max(thresholds.match_from, out_of_reach)
   }

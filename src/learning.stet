@@ -5,7 +5,7 @@
 // the matches and the chance pairs by that probability. A pair that isn't a candidate is always a
 // chance pair, which keeps the two classes from trading places.
 import ./bits
-import ./census { Census, Copies, Others }
+import ./census { Census, Copies }
 import ./comparing { Column }
 import ./grades { ByGrade, Counts, Grade }
 import ./groups { Group }
@@ -23,6 +23,16 @@ const imagined_chance_pairs = 0.5
 // A field hardly varies if more than this share of all pairs agree on it in the same way.
 const most_agreeing = 0.75
 
+// If the candidates' probabilities add up to less than this, they round to no match at all.
+const half_a_match = 0.5
+
+// How the number of matches is arrived at, and how copies count toward it. Fields that say too
+// little for a count are no sign that two records with the same values are one person either.
+pub table Method | copies: Copies {
+  counting       | :once
+  guessing       | :each_time
+}
+
 // One field's m and u probabilities, among the pairs that aren't missing it. Both are 0 for a grade
 // that its comparison never gave, and neither is for any other.
 pub data Rates { among_matches: ByGrade<F64>, by_chance: ByGrade<F64> }
@@ -35,13 +45,21 @@ pub data Estimate {
   // How far each candidate counts as a match. That's its probability by its grades alone, or 0 if
   // it repeats another.
   probabilities: List<F64>,
-  is_guess: Bool,  // Whether the number of matches is only the first guess.
-  rounds: Size,
+  method: Method,
 }
 
 // Candidates that have the same grades have the same probability, so each round only has to visit
-// the distinct patterns of grades.
-data Pattern { grades: List<Grade>, pairs: F64 = 0.0, probability: F64 = 0.0 }
+// the distinct patterns of grades. `pairs` is how many of the candidates that count have this one.
+data Pattern { grades: List<Grade>, pairs: F64 = 0.0 }
+
+// All that one method learns from.
+type Observations {
+  method: Method,
+  field_count: Size,
+  census: Census,
+  patterns: List<Pattern>,
+  pattern_of: List<Int>,  // The position of each candidate's pattern.
+}
 
 // Returns none if the estimate hasn't settled after max_rounds.
 pub fn estimate(
@@ -54,74 +72,102 @@ pub fn estimate(
 
   claim if result is some(learned) { learned.rates.size == columns.size }
 
-  distinct = census_with(:once)
-  (patterns, pattern_of) = find_patterns(columns, distinct.is_counted)
-  overall = all_rates(columns.size, patterns, distinct)
+  observed = observe(columns, census_with, :counting)
+  overall = observed.overall_rates()
 
   // Matches only show themselves by agreeing on several fields at once. Without a second field, the
   // imagined pairs alone wear their number down to none, so the first guess has to stand. They can
   // do that against a second field that hardly varies too, so finding none there proves nothing.
-  if has_two_fields(patterns, declared, field => overall[field].tells_pairs_apart()) {
-    is_sure = has_two_fields(patterns, declared, field => overall[field].varies_widely())
-    learned =
-      settle(columns.size, patterns, pattern_of, distinct, declared, max_rounds, is_guess: false)
-    if is_sure or (learned is some(found) and found.probabilities.sum() >= 0.5) { return learned }
+  if observed.has_two_fields(declared, field => overall[field].tells_pairs_apart()) {
+    is_sure = observed.has_two_fields(declared, field => overall[field].varies_widely())
+    counted = observed.settle(declared, max_rounds)
+    if is_sure or (counted is some(learned) and learned.has_a_match()) { return counted }
   }
 
-  // Fields that say so little are no sign that two records with the same values are one person.
-  whole = census_with(:each_time)
-  (all_patterns, all_of) = find_patterns(columns, whole.is_counted)
-  settle(columns.size, all_patterns, all_of, whole, declared, max_rounds, is_guess: true)
+  observe(columns, census_with, :guessing).settle(declared, max_rounds)
 }
 
-// With `is_guess`, the number of matches stays at the first guess.
-fn settle(
-  field_count: Size,
-  take patterns: List<Pattern>,
-  pattern_of: [Int],
-  counted: Census,
-  declared: [Group],
-  max_rounds: Size,
-  is_guess: Bool,
-) -> Estimate? {
-  claim if result is some(learned) { learned.rates.size == field_count }
+fn Estimate.has_a_match(self) -> Bool { @probabilities.sum() >= half_a_match }
 
-  pair_count = F64(counted.left_size) * F64(counted.right_size)
+fn observe(columns: [Column], census_with: fn(Copies) -> Census, method: Method) -> Observations {
+  claim result.field_count == columns.size
 
-  // The first guess is half as many matches as there could be, if neither list had duplicates.
-  candidates = counted.is_counted.count(is_counted => is_counted)
-  var matches = F64(min(candidates, min(counted.left_size, counted.right_size))) / 2.0
+  counted = census_with(method.copies)
+  var patterns = List<Pattern>(), pattern_of = List<Int>(), positions = Map<List<Grade>, Int>()
+  var row = List.filled(columns.size, Grade.missing)
+  for candidate, is_counted in counted.is_counted {
+    for field, column in columns { row[field] = column.findings[candidate].grade() }
+    position = positions.get_or_insert(row, patterns.size)
+    if position == patterns.size { patterns.push(Pattern { grades: row }) }
+    if is_counted { patterns[position].pairs += 1.0 }
+    pattern_of.push(position)
+  }
+
+  Observations { method, field_count: columns.size, census: counted, patterns, pattern_of }
+}
+
+// Returns none if the estimate hasn't settled after max_rounds.
+fn Observations.settle(self, declared: [Group], max_rounds: Size) -> Estimate? {
+  claim if result is some(learned) { learned.rates.size == @field_count }
+
+  pair_count = F64(@census.left_size) * F64(@census.right_size)
+  var matches = @first_guess()
 
   // One imagined pair keeps the odds from being 0 or infinite. It's split as the first guess is, so
   // that it doesn't move the odds where the data doesn't.
   imagined_share = (matches + 0.5) / (pair_count + 1.0)
 
+  var probabilities = @no_matches()
   for round in 1..=max_rounds {
-    rates = all_rates(field_count, patterns, counted)
+    rates = @rates_given(probabilities)
     prior_odds = (matches + imagined_share) / (pair_count - matches + 1.0 - imagined_share)
-    change = update_probabilities(edit patterns, rates, declared, prior_odds)
+    change = @update_probabilities(edit probabilities, rates, declared, prior_odds)
 
     // The first round's rates are only a guess, however little it changes.
     if change <= tolerance and round > 1 {
-      probabilities = List.filled_by(pattern_of.size, i => {
-        if counted.is_counted[i] { patterns[pattern_of[i]].probability } else { 0.0 }
-      })
-
-      return Estimate { rates, prior_odds, probabilities, is_guess, rounds: round }
+      return Estimate {
+        rates,
+        prior_odds,
+        probabilities: @by_candidate(probabilities),
+        method: @method,
+      }
     }
 
-    if not is_guess {
-      matches = patterns.sum(pattern => pattern.pairs * pattern.probability)
-    }
+    if @method == :counting { matches = @count_matches(probabilities) }
   }
 
   none
 }
 
+// Returns half as many matches as there could be, if neither list had duplicates.
+fn Observations.first_guess(self) -> F64 {
+  candidates = @census.is_counted.count(is_counted => is_counted)
+  F64(min(candidates, min(@census.left_size, @census.right_size))) / 2.0
+}
+
+// Returns each pattern's probability if no candidate is a match.
+fn Observations.no_matches(self) -> List<F64> { List.filled(@patterns.size, 0.0) }
+
+// With no matches, every pair is a chance pair, so `by_chance` has the rates of all pairs together.
+fn Observations.overall_rates(self) -> List<Rates> { @rates_given(@no_matches()) }
+
+fn Observations.count_matches(self, probabilities: [F64]) -> F64 {
+  var matches = 0.0
+  for i, pattern in @patterns { matches += pattern.pairs * probabilities[i] }
+  matches
+}
+
+// Turns a probability for each pattern into one for each candidate.
+fn Observations.by_candidate(self, probabilities: [F64]) -> List<F64> {
+  List.filled_by(@pattern_of.size, i => {
+    if @census.is_counted[i] { probabilities[@pattern_of[i]] } else { 0.0 }
+  })
+}
+
 // Whether some candidate has two fields that pass a test, and isn't missing them. A group is one
 // field, so the two can't be in the same one.
-fn has_two_fields(patterns: [Pattern], declared: [Group], passes: fn(Int) -> Bool) -> Bool {
-  patterns.any(pattern => {
+fn Observations.has_two_fields(self, declared: [Group], passes: fn(Int) -> Bool) -> Bool {
+  @patterns.any(pattern => {
     fields = List
       .filled_by(pattern.grades.size, field => field)
       .filter(field => pattern.grades[field] != :missing and passes(field))
@@ -139,31 +185,17 @@ fn Rates.grades_given(self) -> Int {
   [@by_chance.equal, @by_chance.close, @by_chance.different].count(rate => rate > 0.0)
 }
 
-// Returns the distinct patterns, and the position of each candidate's pattern among them.
-fn find_patterns(columns: [Column], is_counted: [Bool]) -> (List<Pattern>, List<Int>) {
-  var patterns = List<Pattern>(), pattern_of = List<Int>(), positions = Map<List<Grade>, Int>()
-  var row = List.filled(columns.size, Grade.missing)
-  for candidate in 0..is_counted.size {
-    for field, column in columns { row[field] = column.findings[candidate].grade() }
-    position = positions.get_or_insert(row, patterns.size)
-    if position == patterns.size { patterns.push(Pattern { grades: row }) }
-    if is_counted[candidate] { patterns[position].pairs += 1.0 }
-    pattern_of.push(position)
-  }
-
-  (patterns, pattern_of)
-}
-
-// This is the expectation step. It returns how far the probabilities moved in all.
-fn update_probabilities(
-  edit patterns: [Pattern],
+// This is the expectation step. It returns how far the patterns' probabilities moved in all.
+fn Observations.update_probabilities(
+  self,
+  edit probabilities: [F64],
   rates: [Rates],
   declared: [Group],
   prior_odds: F64,
 ) -> F64 {
   weights = rates.map(field => Grade.all.map(grade => field.likelihood_ratio(grade).log2()))
   var change = 0.0
-  for edit pattern in patterns {
+  for i, pattern in @patterns {
     // Logarithms are added, since the product of many fields' ratios could overflow.
     var log_odds = prior_odds.log2()
     for field, grade in pattern.grades { log_odds += weights[field][Int(grade)] }
@@ -172,8 +204,8 @@ fn update_probabilities(
     }
 
     probability = bits.probability(log_odds)
-    change += pattern.pairs * distance(pattern.probability, probability)
-    pattern.probability = probability
+    change += pattern.pairs * distance(probabilities[i], probability)
+    probabilities[i] = probability
   }
 
   change
@@ -200,17 +232,18 @@ fn ratio(among_matches: F64, by_chance: F64) -> F64 {
   if by_chance == 0.0 { 1.0 } else { among_matches / by_chance }
 }
 
-// This is the maximization step.
-fn all_rates(field_count: Size, patterns: [Pattern], counted: Census) -> List<Rates> {
-  List.filled_by(field_count, field => count_rates(patterns, field, counted.others[field]))
+// This is the maximization step. `probabilities` has one for each pattern.
+fn Observations.rates_given(self, probabilities: [F64]) -> List<Rates> {
+  List.filled_by(@field_count, field => @count_rates(field, probabilities))
 }
 
-fn count_rates(patterns: [Pattern], field: Int, others: Others) -> Rates {
+fn Observations.count_rates(self, field: Int, probabilities: [F64]) -> Rates {
+  others = @census.others[field]
   var matches = grades.no_counts
   var chance = others.counts
-  for pattern in patterns {
-    grades.add(edit matches, pattern.grades[field], pattern.pairs * pattern.probability)
-    grades.add(edit chance, pattern.grades[field], pattern.pairs * (1.0 - pattern.probability))
+  for i, pattern in @patterns {
+    grades.add(edit matches, pattern.grades[field], pattern.pairs * probabilities[i])
+    grades.add(edit chance, pattern.grades[field], pattern.pairs * (1.0 - probabilities[i]))
   }
 
   // The imagined chance pairs are scaled like the sample, so that a grade is never thought to be

@@ -1,4 +1,5 @@
 import random
+import ./census { Others }
 import ./grades { Finding }
 
 // Each of these equal and different pairs stands for `scale` pairs.
