@@ -17,37 +17,57 @@ pub type Copies = once | each_time
 // each one that was seen stands for, so it's 1 if the count is exact.
 pub data Others { counts: Counts, scales: ByGrade<F64> }
 
+// The records and the candidates that count.
+data Population {
+  lefts: List<Int>,
+  rights: List<Int>,
+  pairs: List<Pair?>,  // The pair that each candidate counts as, or none if it repeats another.
+}
+
 pub fn of(columns: [Column], candidates: Set<Pair>, copies: Copies) -> Census {
   require not columns.is_empty()
 
-  var pairs = candidates.keys(), is_counted = List.filled(candidates.size, true)
   fields = graded_fields(columns)
-  var (lefts, rights) = findable(columns, fields, pairs)
+  var (lefts, rights) = findable(columns, fields, candidates)
+  pairs = match copies {
+    :each_time => candidates.map(pair => some(pair))
 
-  // 100 copies in each list make 10,000 matching pairs, which would pass for as many people.
-  if copies == :once {
-    left_of = drop_copies(edit lefts, fields, (field, record) => columns[field].left[record])
-    right_of = drop_copies(edit rights, fields, (field, record) => columns[field].right[record])
-
-    // Each pair becomes that of its records' originals, which is counted once.
-    var added = Set<Pair>()
-    for i, edit pair in pairs {
-      original = Pair {
-        left: left_of.get(pair.left) else pair.left,
-        right: right_of.get(pair.right) else pair.right,
-      }
-
-      is_counted[i] = original == pair or (not candidates.has(original) and added.add(original))
-      pair = original
+    // 100 copies in each list make 10,000 matching pairs, which would pass for as many people.
+    :once => {
+      left_of = drop_copies(edit lefts, fields, (field, record) => columns[field].left[record])
+      right_of = drop_copies(edit rights, fields, (field, record) => columns[field].right[record])
+      original_pairs(candidates, left_of, right_of)
     }
   }
 
+  population = Population { lefts, rights, pairs }
   Census {
-    left_size: lefts.size,
-    right_size: rights.size,
-    others: columns.map(column => count_others(column, lefts, rights, pairs, is_counted)),
-    is_counted,
+    left_size: population.lefts.size,
+    right_size: population.rights.size,
+    is_counted: population.pairs.map(pair => pair is not none),
+    others: columns.map(column => count_others(column, population)),
   }
+}
+
+// Returns the pair of each candidate's two originals, or none if another candidate counts for that
+// pair. The pair itself does if it's a candidate, and otherwise its first copy stands in for it.
+fn original_pairs(
+  candidates: Set<Pair>,
+  left_of: Map<Int, Int>,
+  right_of: Map<Int, Int>,
+) -> List<Pair?> {
+  var stood_in_for = Set<Pair>()
+  candidates.map(pair => {
+    original = Pair {
+      left: left_of.get(pair.left) else pair.left,
+      right: right_of.get(pair.right) else pair.right,
+    }
+
+    if original == pair { return some(pair) }
+    if candidates.has(original) or stood_in_for.has(original) { return none }
+    stood_in_for.add(original)
+    some(original)
+  })
 }
 
 // Keeps the first of the records that have the same values. Returns the original of each one that
@@ -69,7 +89,7 @@ fn drop_copies(
 
 // Returns the positions, in each list, of the records that the search could have found. Only a
 // candidate can be a match, so counting the rest would make matches seem rarer than they are.
-fn findable(columns: [Column], fields: [Int], candidates: [Pair]) -> (List<Int>, List<Int>) {
+fn findable(columns: [Column], fields: [Int], candidates: Set<Pair>) -> (List<Int>, List<Int>) {
   // With no candidates, nothing shows what the search needed.
   var is_left = List.filled(columns[0].left.size, candidates.is_empty())
   var is_right = List.filled(columns[0].right.size, candidates.is_empty())
@@ -126,48 +146,67 @@ fn with_a_key(
 
 // Pairs with the same value are counted exactly, since in long lists they can be too rare for any
 // sample to show. The sample only says how the pairs of unlike values are graded.
-pub fn count_others(
-  column: Column,
-  lefts: [Int],
-  rights: [Int],
-  candidates: [Pair],
-  is_counted: [Bool],
-) -> Others {
-  on_left = holders(column, column.left, lefts)
-  on_right = holders(column, column.right, rights)
-  var alike = List.filled_by(on_left.size, value => on_left[value] * on_right[value])
-  var unlike = on_left.sum() * on_right.sum() - alike.sum()
-  var equal_pairs = 0, equal_but_unlike = 0
-  for i, pair in candidates {
-    if not is_counted[i] { continue }
-    a = column.left[pair.left] else continue
-    b = column.right[pair.right] else continue
-    if a == b { alike[a] -= 1 } else { unlike -= 1 }
-    if column.findings[i] is :equal(_) {
-      equal_pairs += 1
-      if a != b { equal_but_unlike += 1 }
-    }
-  }
+fn count_others(column: Column, population: Population) -> Others {
+  all = count_all_pairs(column, population)
+  candidates = count_candidates(column, population)
 
-  scale = F64(unlike) / F64(max(column.sample.size, 1))
+  scale = F64(all.unlike - candidates.pairs.unlike) / F64(max(column.sample.size, 1))
   var counts = column.sample.counts.map(count => count * scale)
-  for value, pairs in alike {
-    grades.add(edit counts, column.own_grades[value], F64(pairs))
+  for value, grade in column.own_grades {
+    grades.add(edit counts, grade, F64(all.alike[value] - candidates.pairs.alike[value]))
   }
 
-  // `equal` rests on the sample only as far as the comparison gives it to unlike values.
-  sampled = max(scale, 1.0)
-  share = if equal_pairs == 0 { 1.0 } else { F64(equal_but_unlike) / F64(equal_pairs) }
-  equal = 1.0 + (sampled - 1.0) * share
-  Others { counts, scales: ByGrade { equal, close: sampled, different: sampled } }
+  Others { counts, scales: scales_by_grade(max(scale, 1.0), candidates) }
+}
+
+// Of some pairs that have a field, how many hold each value on both sides, and how many don't.
+data PairCounts { alike: List<i128>, unlike: i128 }
+
+fn count_all_pairs(column: Column, population: Population) -> PairCounts {
+  on_left = count_by_value(column, column.left, population.lefts)
+  on_right = count_by_value(column, column.right, population.rights)
+  alike = List.filled_by(on_left.size, value => on_left[value] * on_right[value])
+  PairCounts { unlike: on_left.sum() * on_right.sum() - alike.sum(), alike }
 }
 
 // Returns how many of these records hold each value.
-fn holders(column: Column, values: [u32?], records: [Int]) -> List<i128> {
+fn count_by_value(column: Column, values: [u32?], records: [Int]) -> List<i128> {
   var counts = List.filled(column.own_grades.size, i128(0))
   for record in records {
     if values[record] is some(value) { counts[value] += 1 }
   }
 
   counts
+}
+
+// The `equal` candidates are counted in the same pass as the rest, since there may be millions.
+data CandidateCounts { pairs: PairCounts, equal: Int, equal_but_unlike: Int }
+
+fn count_candidates(column: Column, population: Population) -> CandidateCounts {
+  var pairs = PairCounts { alike: List.filled(column.own_grades.size, i128(0)), unlike: 0 }
+  var equal = 0, equal_but_unlike = 0
+  for i, counted in population.pairs {
+    pair = counted else continue
+    a = column.left[pair.left] else continue
+    b = column.right[pair.right] else continue
+    if a == b { pairs.alike[a] += 1 } else { pairs.unlike += 1 }
+    if column.findings[i] is :equal(_) {
+      equal += 1
+      if a != b { equal_but_unlike += 1 }
+    }
+  }
+
+  CandidateCounts { pairs, equal, equal_but_unlike }
+}
+
+// Each sampled pair stands for `scale` pairs. But `equal` rests on the sample only as far as the
+// comparison gives it to unlike values.
+fn scales_by_grade(scale: F64, candidates: CandidateCounts) -> ByGrade<F64> {
+  share = if candidates.equal == 0 {
+    1.0
+  } else {
+    F64(candidates.equal_but_unlike) / F64(candidates.equal)
+  }
+
+  ByGrade { equal: 1.0 + (scale - 1.0) * share, close: scale, different: scale }
 }

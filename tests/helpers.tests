@@ -20,6 +20,10 @@ pub fn drawn(count: Size, ranges: [Int], seed: Int = 1) -> List<Person> {
   }))
 }
 
+pub fn pairs(positions: [(Int, Int)]) -> Set<Pair> {
+  Set.of(positions.map(((left, right)) => Pair { left, right }))
+}
+
 pub fn all_pairs(left_size: Size, right_size: Size) -> List<Pair> {
   List.filled_by(left_size * right_size, i => Pair { left: i / right_size, right: i % right_size })
 }
