@@ -452,13 +452,13 @@ fn learn(columns: [Column], candidates: Set<Pair>, declared: [Group], options: O
   }
 
   estimate = learning.estimate(
-    columns,
+    columns.map(column => column.findings[..]),
     copies => census.of(columns, candidates, copies),
     options.max_rounds,
     declared,
   ) else fail :not_settled(options.max_rounds)
   fields = List.filled_by(columns.size, i => {
-    weights.learn(columns[i], estimate.rates[i], estimate.probabilities)
+    weights.learn(columns[i].name, columns[i].findings, estimate.rates[i], estimate.probabilities)
   })
 
   prior = bits.of_ratio(estimate.prior_odds)

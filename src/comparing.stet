@@ -5,20 +5,25 @@ import ./grades { Counts, Finding, Grade, Holders }
 // The positions of a record in the left list and a record in the right one.
 pub data Pair { left: Int, right: Int }
 
-// All that's kept of a field once it has been compared.
-pub data Column {
-  name: Text,
-  findings: List<Finding>,  // There's one for each candidate, in order.
+// All that's kept of a field once it has been compared. Only `compare` makes one, so its findings
+// and its sample are always those of its records.
+pub type Column {
+  pub readonly name: Text,
+  pub readonly findings: List<Finding>,  // There's one for each candidate, in order.
 
-  // Each record's value, as its place among the distinct values. It's none for a blank too.
-  left: List<u32?> = [],
-  right: List<u32?> = [],
-  own_grades: List<Grade> = [],  // Each distinct value's grade against itself.
-  sample: Sample = Sample {},
+  // Each record's value, as its number among the distinct values. It's none for a blank too.
+  pub readonly left: List<u32?>,
+  pub readonly right: List<u32?>,
+  pub readonly own_grades: List<Grade>,  // Each distinct value's grade against itself.
+  pub readonly sample: Sample,
 }
 
 // The sampled pairs whose two values are unlike. `size` includes those that were `missing`.
-pub data Sample { counts: Counts = grades.no_counts, size: Size = 0 }
+pub data Sample { counts: Counts, size: Size }
+
+// The values that a field has in either list, with how many records hold each. They're numbered
+// from 0, in the order that they first occur.
+type DistinctValues<Value: Key + Copy + Owned> { record_counts: Map<Value, Int> }
 
 // `left` and `right` have the field's value for each record.
 pub fn compare<Value: Key + Copy + Owned>(
@@ -34,35 +39,31 @@ pub fn compare<Value: Key + Copy + Owned>(
     is_finding_for(result.findings[i], pair, left, right, grade)
   }
 
-  holders = count_holders(left, right)
+  distinct = DistinctValues { record_counts: count_records(left, right) }
 
   // No record holds two values, so in each list the holders of unlike values can just be added up.
   prove every a: Value {
     every b: Value {
       records_holding(a, b, left, right)
-        == (holders.get(a) else 0) + if a == b { 0 } else { holders.get(b) else 0 }
+        == (distinct.record_counts.get(a) else 0)
+          + if a == b { 0 } else { distinct.record_counts.get(b) else 0 }
     }
   } by {
     each_holder_counts_once(a, b, left)
     each_holder_counts_once(a, b, right)  // The same goes for the right list.
   }
 
-  findings = candidates.keys().map(pair => find(left[pair.left], right[pair.right], holders, grade))
-  own_grades = holders.map((value, _) => grade(value, value))
+  findings =
+    candidates.keys().map(pair => find(left[pair.left], right[pair.right], distinct, grade))
+  own_grades = distinct.record_counts.map((value, _) => grade(value, value))
   graded = findings.find_where(finding => finding != :missing).map(i => candidates.key_at(i))
-  var column = Column {
-    name,
-    findings,
-    left: numbered(left, right, graded?.right, holders, own_grades, grade),
-    right: numbered(right, left, graded?.left, holders, own_grades, (b, a) => grade(a, b)),
-    own_grades,
-  }
-
-  column.sample = sample_others(column, candidates, sample_size, (a, b) => {
-    grade(holders.key_at(a), holders.key_at(b))
+  left_numbers = numbered(left, right, graded?.right, distinct, own_grades, grade)
+  right_numbers = numbered(right, left, graded?.left, distinct, own_grades, (b, a) => grade(a, b))
+  sample = sample_others(left_numbers, right_numbers, candidates, sample_size, (a, b) => {
+    grade(distinct.value_numbered(a), distinct.value_numbered(b))
   })
 
-  column
+  Column { name, findings, left: left_numbers, right: right_numbers, own_grades, sample }
 }
 
 // Whether a finding is the grade of the pair's own two values, the left one first, along with the
@@ -102,47 +103,49 @@ proof fn each_holder_counts_once<Value: Exact + Equal>(a: Value, b: Value, value
   if values.size > 0 { each_holder_counts_once(a, b, values[..values.size - 1]) }
 }
 
-fn count_holders<Value: Key + Copy + Owned>(left: [Value?], right: [Value?]) -> Map<Value, Int> {
+fn count_records<Value: Key + Copy + Owned>(left: [Value?], right: [Value?]) -> Map<Value, Int> {
   claim every value: Value {
     (result.get(value) else 0) == left.count_of(some(value)) + right.count_of(some(value))
   }
 
-  var holders = Map<Value, Int>()
+  var counts = Map<Value, Int>()
   for values in [left, right] {
     for held in values {
-      if held is some(value) { holders.increment(value) }
+      if held is some(value) { counts.increment(value) }
     }
   }
 
-  holders
+  counts
+}
+
+fn DistinctValues.number_of(self, value: Value) -> Int {
+  @record_counts.position(value) else panic("every value was counted")
+}
+
+fn DistinctValues.value_numbered(self, number: Int) -> read Value { @record_counts.key_at(number) }
+
+// Both values count, or a rare misspelling of a common name would pass for a rare name.
+fn DistinctValues.holders_of_either(self, a: Value, b: Value) -> Holders {
+  if a == b { @record_counts[a] } else { @record_counts[a] + @record_counts[b] }
 }
 
 fn find<Value: Key + Copy + Owned>(
   left: Value?,
   right: Value?,
-  holders: Map<Value, Int>,
+  distinct: DistinctValues<Value>,
   grade: fn(Value, Value) -> Grade,
 ) -> Finding {
   a = left else return :missing
   b = right else return :missing
   match grade(a, b) {
-    :equal => :equal(holders_of_either(a, b, holders))
-    :close => :close(holders_of_either(a, b, holders))
+    :equal => :equal(distinct.holders_of_either(a, b))
+    :close => :close(distinct.holders_of_either(a, b))
     :different => :different
     :missing => :missing
   }
 }
 
-// Both values count, or a rare misspelling of a common name would pass for a rare name.
-fn holders_of_either<Value: Key + Copy + Owned>(
-  a: Value,
-  b: Value,
-  holders: Map<Value, Int>,
-) -> Holders {
-  if a == b { holders[a] } else { holders[a] + holders[b] }
-}
-
-// Returns the place of each record's value in `holders`, or none if it has no value or a blank. A
+// Returns the number of each record's value, or none if it has no value or a blank. A
 // value that's missing against itself isn't always a blank: two initials may say nothing, though
 // an initial is close to a name. So each is also graded against one ordinary value of the other
 // list. Trying them all would take quadratic time where each record has its own placeholder.
@@ -153,52 +156,51 @@ fn numbered<Value: Key + Copy + Owned>(
   values: [Value?],
   other_list: [Value?],
   graded: Int?,
-  holders: Map<Value, Int>,
+  distinct: DistinctValues<Value>,
   own_grades: [Grade],
   grade: fn(Value, Value) -> Grade,
 ) -> List<u32?> {
   ordinary = other_list.find_where(held => {
-    held is some(value) and own_grades[place_of(value, holders)] != :missing
+    held is some(value) and own_grades[distinct.number_of(value)] != :missing
   })
 
   witness = ordinary else graded
 
   values.map(held => {
     value = try held
-    place = place_of(value, holders)
-    is_blank = own_grades[place] == :missing
+    number = distinct.number_of(value)
+    is_blank = own_grades[number] == :missing
       and witness is some(record)
       and other_list[record] is some(other)
       and grade(value, other) == :missing
-    if is_blank { none } else { some(u32(place)) }
+    if is_blank { none } else { some(u32(number)) }
   })
-}
-
-fn place_of<Value: Key + Copy + Owned>(value: Value, holders: Map<Value, Int>) -> Int {
-  holders.position(value) else panic("every value's holders were counted")
 }
 
 // Only records that have the field are drawn, so a sparse field gets as large a sample as any.
 fn sample_others(
-  column: Column,
+  left: [u32?],
+  right: [u32?],
   candidates: Set<Pair>,
   sample_size: Size,
   grade: fn(u32, u32) -> Grade,
 ) -> Sample {
-  (lefts, rights) = (present(column.left), present(column.right))
+  (lefts, rights) = (present(left), present(right))
   pair_count = i128(lefts.size) * rights.size
 
   // In long lists, the first test saves a pass over the candidates.
   is_exhaustive = pair_count - candidates.size <= sample_size
-    and pair_count - candidates.count(pair => column.has_both(pair)) <= sample_size
+    and pair_count - candidates.count(pair => has_both(pair, left, right)) <= sample_size
 
-  var sample = Sample {}
+  var sample = Sample { counts: grades.no_counts, size: 0 }
   visit_sample(lefts, rights, candidates, if is_exhaustive { none } else { sample_size }, pair => {
-    a = column.left[pair.left] else panic("the left record has the field")
-    b = column.right[pair.right] else panic("the right record has the field")
-    found = grade(a, b)
+    a = left[pair.left] else panic("the left record has the field")
+    b = right[pair.right] else panic("the right record has the field")
 
-    // Pairs with the same value are counted exactly, by the census.
+    // The census counts pairs with the same value exactly, so their grades aren't kept. They're
+    // still graded, since a caller's comparison can count its calls, and it gets one for each pair
+    // of the sample.
+    found = grade(a, b)
     if a != b {
       grades.add(edit sample.counts, found, 1.0)
       sample.size += 1
@@ -208,8 +210,8 @@ fn sample_others(
   sample
 }
 
-fn Column.has_both(self, pair: Pair) -> Bool {
-  @left[pair.left] is not none and @right[pair.right] is not none
+fn has_both(pair: Pair, left: [u32?], right: [u32?]) -> Bool {
+  left[pair.left] is not none and right[pair.right] is not none
 }
 
 fn present(values: [u32?]) -> List<Int> {

@@ -1,4 +1,3 @@
-import ./comparing { Column }
 import ./grades { ByGrade }
 import ./learning { Rates }
 import ./reports
@@ -13,9 +12,7 @@ fn model_with(declared: [Group]) -> Model {
   }
 
   Model {
-    fields: ["a", "b", "c", "d"].map(name => {
-      weights.learn(Column { name, findings: [] }, rates, [])
-    }),
+    fields: ["a", "b", "c", "d"].map(name => weights.learn(name, [], rates, [])),
     groups: declared,
     prior: 0,
     thresholds: Thresholds { review_from: 0, match_from: 6 },

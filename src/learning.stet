@@ -6,8 +6,7 @@
 // chance pair, which keeps the two classes from trading places.
 import ./bits
 import ./census { Census, Copies }
-import ./comparing { Column }
-import ./grades { ByGrade, Counts, Grade }
+import ./grades { ByGrade, Counts, Finding, Grade }
 import ./groups { Group }
 
 // The estimate has settled when a round moves the candidates' probabilities by no more than this
@@ -61,18 +60,19 @@ type Observations {
   pattern_of: List<Int>,  // The position of each candidate's pattern.
 }
 
-// Returns none if the estimate hasn't settled after max_rounds.
+// `findings` has a list for each field, with one for each candidate. It returns none if the
+// estimate hasn't settled after max_rounds.
 pub fn estimate(
-  columns: [Column],
+  findings: [[Finding]],
   census_with: fn(Copies) -> Census,
   max_rounds: Size,
   declared: [Group] = [],
 ) -> Estimate? {
-  require not columns.is_empty()
+  require not findings.is_empty()
 
-  claim if result is some(learned) { learned.rates.size == columns.size }
+  claim if result is some(learned) { learned.rates.size == findings.size }
 
-  observed = observe(columns, census_with, :counting)
+  observed = observe(findings, census_with, :counting)
   overall = observed.overall_rates()
 
   // Matches only show themselves by agreeing on several fields at once. Without a second field, the
@@ -84,26 +84,30 @@ pub fn estimate(
     if is_sure or (counted is some(learned) and learned.has_a_match()) { return counted }
   }
 
-  observe(columns, census_with, :guessing).settle(declared, max_rounds)
+  observe(findings, census_with, :guessing).settle(declared, max_rounds)
 }
 
 fn Estimate.has_a_match(self) -> Bool { @probabilities.sum() >= half_a_match }
 
-fn observe(columns: [Column], census_with: fn(Copies) -> Census, method: Method) -> Observations {
-  claim result.field_count == columns.size
+fn observe(
+  findings: [[Finding]],
+  census_with: fn(Copies) -> Census,
+  method: Method,
+) -> Observations {
+  claim result.field_count == findings.size
 
   counted = census_with(method.copies)
   var patterns = List<Pattern>(), pattern_of = List<Int>(), positions = Map<List<Grade>, Int>()
-  var row = List.filled(columns.size, Grade.missing)
+  var row = List.filled(findings.size, Grade.missing)
   for candidate, is_counted in counted.is_counted {
-    for field, column in columns { row[field] = column.findings[candidate].grade() }
+    for field, found in findings { row[field] = found[candidate].grade() }
     position = positions.get_or_insert(row, patterns.size)
     if position == patterns.size { patterns.push(Pattern { grades: row }) }
     if is_counted { patterns[position].pairs += 1.0 }
     pattern_of.push(position)
   }
 
-  Observations { method, field_count: columns.size, census: counted, patterns, pattern_of }
+  Observations { method, field_count: findings.size, census: counted, patterns, pattern_of }
 }
 
 // Returns none if the estimate hasn't settled after max_rounds.

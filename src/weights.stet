@@ -1,6 +1,5 @@
 // What each finding on a field is worth.
 import ./bits { Bits, Logarithm }
-import ./comparing { Column }
 import ./grades { ByGrade, Finding, Grade, Holders }
 import ./learning { Rates }
 
@@ -21,10 +20,10 @@ pub type Field {
   usual_if_close: Logarithm,
 } where weights.different <= 0
 
-// `probabilities` says how likely each of the column's candidates is to be a match.
-pub fn learn(column: Column, rates: Rates, probabilities: [F64]) -> Field {
+// `findings` has one for each candidate, and `probabilities` says how likely each is to be a match.
+pub fn learn(name: Str, findings: [Finding], rates: Rates, probabilities: [F64]) -> Field {
   Field {
-    name: column.name,
+    name,
     among_matches: rates.among_matches,
     by_chance: rates.by_chance,
     weights: ByGrade {
@@ -32,8 +31,8 @@ pub fn learn(column: Column, rates: Rates, probabilities: [F64]) -> Field {
       close: bits.of_ratio(rates.likelihood_ratio(:close)),
       different: bits.of_ratio(rates.likelihood_ratio(:different)),
     },
-    usual_if_equal: usual_commonness(column.findings, :equal, probabilities),
-    usual_if_close: usual_commonness(column.findings, :close, probabilities),
+    usual_if_equal: usual_commonness(findings, :equal, probabilities),
+    usual_if_close: usual_commonness(findings, :close, probabilities),
   }
 }
 

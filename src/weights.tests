@@ -4,7 +4,7 @@ const rates = Rates {
 }
 
 fn surname(findings: [Finding], probabilities: [F64]) -> Field {
-  learn(Column { name: "surname", findings }, rates, probabilities)
+  learn("surname", findings, rates, probabilities)
 }
 
 test "a grade's weight is the logarithm of m over u" {
