@@ -8,28 +8,27 @@
 pub module
 
 import ./src/bits
-import ./src/census
 import ./src/comparing { Column }
 import ./src/decisions
 import ./src/grades
 import ./src/groups
-import ./src/learning
+import ./src/models
+import ./src/refusal
 import ./src/reports
 import ./src/verdicts
 import ./src/weights
 
-pub type Holders = grades.Holders
-
-pub type Logarithm = bits.Logarithm
-
 pub type Bits = bits.Bits
 pub type ByGrade<T> = grades.ByGrade<T>
 pub type Decision = decisions.Decision
+pub type EqualPairs = refusal.EqualPairs
 pub type Evidence = decisions.Evidence
 pub type Field = weights.Field
 pub type Finding = grades.Finding
 pub type Grade = grades.Grade
 pub type Group = groups.Group
+pub type Holders = grades.Holders
+pub type Logarithm = bits.Logarithm
 pub type Model = decisions.Model
 pub type Pair = comparing.Pair
 pub type Probability = verdicts.Probability
@@ -57,9 +56,6 @@ pub type Problem =
   | not_settled(Size)
   | too_many_matches(Size)
   | equal_pairs_rejected(EqualPairs)
-
-// How many candidates are equal on every field, and how many of those would be nonmatches.
-pub data EqualPairs { count: Size, rejected: Size }
 
 pub Problem is Shown {
   fn text(self) -> Text {
@@ -336,13 +332,14 @@ pub fn Linker.link(self, options: Options = Options {}) -> Linkage fails Problem
     }
   }
 
-  // It never returns more matches than are allowed. That a refusal's count is true is only tested.
-  spec allowed = options.max_matches else (@left.size + @right.size)
   claim (fails :no_fields) == (@field_names().size == 0)
   claim if fails {
     fails :no_fields | :not_settled(_) | :too_many_matches(_) | :equal_pairs_rejected(_)
   }
 
+  // It never returns more matches than are allowed. That the count in :too_many_matches is the true
+  // one is proved for the default limit, in proved.stet, and only tested for a limit that's set.
+  spec allowed = options.max_matches else @record_count()
   claim if fails :too_many_matches(count) { count > allowed }
   claim if succeeds {
     result.decisions.count(decision => decision.verdict == :match) <= allowed
@@ -351,24 +348,27 @@ pub fn Linker.link(self, options: Options = Options {}) -> Linkage fails Problem
   claim if succeeds and options.check_equal_pairs { not @calls_for_refusal(result.decisions) }
 
   if @columns.is_empty() { fail :no_fields }
-  model = Model { ..learn(@columns, @candidates, @groups, options), strict: @strict }
+  learned = models.learn(
+    @columns, @candidates, @groups, options.max_rounds, options.review_from, options.match_from,
+  ) else fail :not_settled(options.max_rounds)
+  model = Model { ..learned, strict: @strict }
   decided = @decide_all(model)
 
   // The model takes fields to be independent unless they're a group. Given both a postcode and a
   // town, it can learn to find neighbors instead, and be sure of each one. The sign of that is more
   // matches than records. Holding pairs back would hide that sign, so they count too, unless the
   // limit is the caller's own.
-  matches = if options.max_matches is none {
-    decided.count(decision => decision.verdict == :match or decision.is_held_back)
-  } else {
-    decided.count(decision => decision.verdict == :match)
+  (matches, limit) = match options.max_matches {
+    some(own) => (decided.count(each => each.verdict == :match), own)
+    none =>
+      (decided.count(each => each.verdict == :match or each.is_held_back), @left.size + @right.size)
   }
 
-  if matches > (options.max_matches else (@left.size + @right.size)) {
-    fail :too_many_matches(matches)
+  if matches > limit { fail :too_many_matches(matches) }
+  if options.check_equal_pairs
+      and refusal.grounds(decided, @left.size, @right.size) is some(pairs) {
+    fail :equal_pairs_rejected(pairs)
   }
-
-  if options.check_equal_pairs { @check_equal_pairs(decided) }
 
   Linkage { model, decisions: decided }
 }
@@ -388,89 +388,9 @@ fn Linker.decide_all(self, model: Model) -> List<Decision> {
   })
 }
 
-// Being a candidate isn't evidence, so a key that picked the candidates only counts if it's
-// compared. The sign that it wasn't is that the candidates are a selection, and yet many agree on
-// nothing. That's refused if the fields that were compared are too weak to save even the pairs that
-// are equal on them all.
-fn Linker.check_equal_pairs(self, decided: [Decision]) fails Problem {
-  claim fails == @calls_for_refusal(decided)
-  claim if fails {
-    fails :equal_pairs_rejected(pairs) and pairs.are_those_of(decided)
-  }
-
-  if 2 * @candidates.size > i128(@left.size) * @right.size { return }
-  if 10 * decided.count(agrees_on_nothing) <= @candidates.size { return }
-
-  count = decided.count(is_equal_on_every_field)
-  rejected =
-    decided.count(decision => decision.verdict == :nonmatch and is_equal_on_every_field(decision))
-  if 2 * rejected > count { fail :equal_pairs_rejected(EqualPairs { count, rejected }) }
-}
-
-fn agrees_on_nothing(decision: Decision) -> Bool {
-  not decision.evidence.any(item => item.finding is :equal(_) | :close(_))
-}
-
-fn is_equal_on_every_field(decision: Decision) -> Bool {
-  decision.evidence.all(item => item.finding is :equal(_))
-}
-
 // Whether a result meets all three conditions for :equal_pairs_rejected.
 pub spec fn Linker.calls_for_refusal(self, decided: [Decision]) -> Bool {
-  2 * @candidates.size <= @left.size * @right.size
-    and 10 * count_agreeing_on_nothing(decided) > @candidates.size
-    and 2 * count_equal_but_rejected(decided) > count_equal(decided)
-}
-
-// Whether these are a result's true counts.
-pub spec fn EqualPairs.are_those_of(self, decided: [Decision]) -> Bool {
-  @count == count_equal(decided) and @rejected == count_equal_but_rejected(decided)
-}
-
-internal spec fn count_agreeing_on_nothing(decided: [Decision]) -> Int {
-  decided.count(decision => every item in decision.evidence {
-    item.finding is :different | :missing
-  })
-}
-
-internal spec fn count_equal(decided: [Decision]) -> Int {
-  decided.count(decision => every item in decision.evidence { item.finding is :equal(_) })
-}
-
-internal spec fn count_equal_but_rejected(decided: [Decision]) -> Int {
-  decided.count(decision => {
-    decision.verdict == :nonmatch and every item in decision.evidence { item.finding is :equal(_) }
-  })
-}
-
-fn learn(columns: [Column], candidates: Set<Pair>, declared: [Group], options: Options) -> Model
-    fails Problem {
-  claim if fails { fails :not_settled(_) }
-  claim if succeeds { result.groups == declared }
-  claim if succeeds {
-    result.fields.map(field => field.name) == columns.map(column => column.name)
-  }
-
-  estimate = learning.estimate(
-    columns.map(column => column.findings[..]),
-    copies => census.of(columns, candidates, copies),
-    options.max_rounds,
-    declared,
-  ) else fail :not_settled(options.max_rounds)
-  fields = List.filled_by(columns.size, i => {
-    weights.learn(columns[i].name, columns[i].findings, estimate.rates[i], estimate.probabilities)
-  })
-
-  prior = bits.of_ratio(estimate.prior_odds)
-  var thresholds = verdicts.thresholds_at(options.review_from, options.match_from, prior)
-
-  // A guess at the number of matches is enough for a review, but not for a match.
-  if estimate.method == :guessing {
-    out_of_reach = fields.sum(field => weights.best_weight(field)) + 0.01
-    thresholds.match_from = max(thresholds.match_from, out_of_reach)
-  }
-
-  Model { fields, groups: declared, prior, thresholds }
+  refusal.is_called_for(decided, @candidates.size, @left.size * @right.size)
 }
 
 // Returns the decisions that have one verdict, with the highest score first.

@@ -3,6 +3,7 @@ import ./linkage { Decision, Field, Finding, Grade, Linkage, Linker, Model, Opti
 import ./src/comparing { is_finding_for, records_holding }
 import ./src/decisions { follows, lowers_score }
 import ./src/groups { Group }
+import ./src/refusal
 import ./src/weights
 
 // Has a value for each field that isn't missing.
@@ -334,9 +335,9 @@ proof fn counts_are_the_same(a: [Decision], b: [Decision]) {
 
   claim a.count(each => each.verdict == :match or each.is_held_back)
     == b.count(each => each.verdict == :match or each.is_held_back)
-  claim linkage.count_agreeing_on_nothing(a) == linkage.count_agreeing_on_nothing(b)
-  claim linkage.count_equal(a) == linkage.count_equal(b)
-  claim linkage.count_equal_but_rejected(a) == linkage.count_equal_but_rejected(b)
+  claim refusal.count_agreeing_on_nothing(a) == refusal.count_agreeing_on_nothing(b)
+  claim refusal.count_equal(a) == refusal.count_equal(b)
+  claim refusal.count_equal_but_rejected(a) == refusal.count_equal_but_rejected(b)
 
   if a.size > 0 { counts_are_the_same(a[..a.size - 1], b[..b.size - 1]) }
 }

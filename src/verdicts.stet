@@ -16,13 +16,19 @@ pub data Thresholds { review_from: Bits, match_from: Bits }
   where review_from <= match_from and match_from > 0
 
 // Returns the scores at which a pair reaches two probabilities, given the odds before any evidence.
-pub fn thresholds_at(review: Probability, sure: Probability, prior: Bits) -> Thresholds {
-  require review <= sure
+// A match also has to score more than `to_beat`.
+pub fn thresholds_at(
+  review: Probability,
+  sure: Probability,
+  prior: Bits,
+  to_beat: Bits,
+) -> Thresholds {
+  require review <= sure, to_beat >= 0
 
-  review_from = score_at(review, prior)
-
-  // However good the prior odds are, a match needs some evidence of its own.
-  Thresholds { review_from, match_from: max(score_at(sure, prior), 0.01) }
+  Thresholds {
+    review_from: score_at(review, prior),
+    match_from: max(score_at(sure, prior), to_beat + 0.01),
+  }
 }
 
 fn score_at(probability: Probability, prior: Bits) -> Bits {
