@@ -1,4 +1,10 @@
-// The rules of NOTES.md, stated of whatever `link` returns. This file is only here for its proofs.
+// The proved rules that a user relies on, stated of what `link` does. README.md gives them in
+// words, and lists those that are only tested. This file is only here for its proofs.
+//
+// Each rule is followed by the terms that it uses. The lemmas behind them are in
+// proofs/lemmas.stet.
+part proofs/lemmas
+
 import ./linkage { Decision, Field, Finding, Grade, Linkage, Linker, Model, Options, Pair }
 import ./src/comparing { is_finding_for, records_holding }
 import ./src/decisions { follows, lowers_score }
@@ -8,6 +14,8 @@ import ./src/weights
 
 // Has a value for each field that isn't missing.
 pub type Record = Map<Text, Int>
+
+// --- Verdicts, scores and evidence ---
 
 // Links two lists as a caller would. `grade` stands for any comparisons, one for each field's name.
 // `together` has the names for each group, and `strict` has those to mark.
@@ -22,27 +30,26 @@ pub fn link_lists(
   sample_size: Size,
   options: Options,
 ) -> Linkage {
-  claim if succeeds { each_pair_has_one_verdict(candidates, result.decisions) }
+  // The model has the caller's fields, groups and marks.
   claim if succeeds { result.model.fields.map(field => field.name) == names }
   claim if succeeds { are_as_declared(result.model.groups, names, together) }
   claim if succeeds { are_as_marked(result.model.strict, names, strict) }
+
+  claim if succeeds { each_pair_has_one_verdict(candidates, result.decisions) }
+
+  // A pair has evidence for each field and no more, and that adds up to its score.
   claim if succeeds {
     every decision in result.decisions {
-      missing_counts_for_nothing(decision)
-        and evidence_adds_up(decision)
-        and a_match_agrees_on_something(decision)
+      decision.evidence.size == names.size and evidence_adds_up(decision)
     }
   }
 
   claim if succeeds {
     every a in result.decisions {
-      every b in result.decisions {
-        higher_is_no_worse(a, b) and rarer_is_worth_no_less(result.model, a, b)
-      }
+      every b in result.decisions { higher_is_no_worse(a, b) }
     }
   }
 
-  // The claims above go by the findings that are shown, and the rest by the caller's own records.
   // A pair is shown its own grade. A missing field adds 0, and a different one never adds more.
   claim if succeeds {
     every field, name in names {
@@ -68,16 +75,16 @@ pub fn link_lists(
   }
 
   // Of two pairs that agree in the same way, the one with the rarer values is worth at least as
-  // much alone.
+  // much alone. If both differ, or both are missing, they're worth the same.
   claim if succeeds {
     every field, name in names {
       every a in result.decisions {
         every b in result.decisions {
           truth = true_grade(left, right, a.pair, name, grade)
-          if truth is :equal | :close
-              and truth == true_grade(left, right, b.pair, name, grade)
-              and true_holders(left, right, a.pair, name)
-                <= true_holders(left, right, b.pair, name) {
+          is_rarer =
+            true_holders(left, right, a.pair, name) <= true_holders(left, right, b.pair, name)
+          if truth == true_grade(left, right, b.pair, name, grade)
+              and (is_rarer or truth is :different | :missing) {
             result.model.worth_alone(a, field) >= result.model.worth_alone(b, field)
           }
         }
@@ -168,44 +175,107 @@ pub fn link_lists(
     }
   }
 
-  prove every decision in linked.decisions {
-    missing_counts_for_nothing(decision)
-      and evidence_adds_up(decision)
-      and a_match_agrees_on_something(decision)
-  } by {
-    rules_of_one(linked.model, decision)
+  prove every decision in linked.decisions { a_match_agrees_on_something(decision) } by {
+    a_match_has_an_agreement(linked.model, decision)
   }
 
   prove every a in linked.decisions {
-    every b in linked.decisions {
-      higher_is_no_worse(a, b) and rarer_is_worth_no_less(linked.model, a, b)
-    }
+    every b in linked.decisions { rarer_is_worth_no_less(linked.model, a, b) }
   } by {
-    rules_of_two(linked.model, a, b)
+    rarer_fields_are_worth_no_less(linked.model, a, b)
   }
 
   linked
 }
 
-// Turning check_equal_pairs on refuses just the results that meet its conditions, with their true
-// counts. Any other result stays the same, and so does any failure.
-pub proof fn the_check_only_refuses(linker: Linker<Record, Record>, options: Options) {
-  spec on = Options { ..options, check_equal_pairs: true }
-  spec off = Options { ..options, check_equal_pairs: false }
+spec fn are_as_declared(declared: [Group], names: [Text], together: [List<Text>]) -> Bool {
+  declared.size == together.size and every at, group in declared {
+    every field, name in names { group.has(field) == together[at].has(name) }
+  }
+}
 
-  claim not (linker.link(off) fails :equal_pairs_rejected(_))
-  claim if linker.link(off) fails problem { linker.link(on) fails problem }
-  claim if linker.link(off) returns unchecked {
-    if linker.calls_for_refusal(unchecked.decisions) {
-      linker.link(on) fails :equal_pairs_rejected(pairs) and pairs.are_those_of(unchecked.decisions)
-    } else {
-      linker.link(on) returns checked and identical(checked, unchecked)
+spec fn are_as_marked(marked: [Int], names: [Text], strict: [Text]) -> Bool {
+  (every name in strict { names.has(name) })
+    and every field, name in names { marked.has(field) == strict.has(name) }
+}
+
+spec fn each_pair_has_one_verdict(candidates: [Pair], decided: [Decision]) -> Bool {
+  pairs = decided.map(decision => decision.pair)
+  pairs.all_distinct(pair => pair) and every pair: Pair { pairs.has(pair) == candidates.has(pair) }
+}
+
+spec fn evidence_adds_up(decision: Decision) -> Bool {
+  decision.score == decision.evidence.sum(item => item.weight)
+}
+
+spec fn higher_is_no_worse(a: Decision, b: Decision) -> Bool {
+  a.score < b.score or match b.verdict {
+    :match => a.verdict == :match
+    :review => a.verdict != :nonmatch
+    :nonmatch => true
+  }
+}
+
+// What the caller's comparison says of a pair, or `missing` if either record lacks the field.
+spec fn true_grade(
+  left: [Record],
+  right: [Record],
+  pair: Pair,
+  name: Str,
+  grade: fn(Str, Int, Int) -> Grade,
+) -> Grade {
+  a = left.get(pair.left)?.get(name) else return :missing
+  b = right.get(pair.right)?.get(name) else return :missing
+  grade(name, a, b)
+}
+
+// How many records, in both lists, have one of a pair's two values in this field.
+spec fn true_holders(left: [Record], right: [Record], pair: Pair, name: Str) -> Int {
+  a = left.get(pair.left)?.get(name) else return 0
+  b = right.get(pair.right)?.get(name) else return 0
+  records_holding(a, b, values(left, name), values(right, name))
+}
+
+spec fn values(records: [Record], name: Str) -> [Int?] { records.map(record => record.get(name)) }
+
+// Of two pairs with the same grade on every field, one whose agreeing values are all at least as
+// rare never scores lower, with any groups and strict fields.
+pub proof fn rarer_values_never_score_lower(linker: Linker<Record, Record>, options: Options) {
+  claim if linker.link(options) returns linked {
+    every a in linked.decisions {
+      every b in linked.decisions { rarer_never_scores_lower(a, b) }
+    }
+  }
+
+  if linker.link(options) returns linked {
+    prove every a in linked.decisions {
+      every b in linked.decisions { rarer_never_scores_lower(a, b) }
+    } by {
+      rarer_pair_scores_no_lower(linked.model, a, b)
     }
   }
 }
 
-// The rules of groups hold however the calls of `compare`, `group` and `mark_strict` were mixed.
-pub proof fn groups_keep_their_rules(linker: Linker<Record, Record>, options: Options) {
+spec fn rarer_never_scores_lower(a: Decision, b: Decision) -> Bool {
+  a.evidence.size == b.evidence.size
+    and if every i, item in a.evidence { is_as_rare(item.finding, b.evidence[i].finding) } {
+      a.score >= b.score
+    }
+}
+
+// Whether two findings have the same grade, and the first one's values are at least as rare.
+spec fn is_as_rare(a: Finding, b: Finding) -> Bool {
+  match (a, b) {
+    (:equal(few), :equal(many)) | (:close(few), :close(many)) => few <= many
+    else => a == b
+  }
+}
+
+// --- Groups ---
+
+// A group adds only its best agreement, and a field is only covered by a better one of its group.
+// That holds however the calls of `compare`, `group` and `mark_strict` were mixed.
+pub proof fn each_group_counts_once(linker: Linker<Record, Record>, options: Options) {
   claim if linker.link(options) returns linked {
     every decision in linked.decisions {
       (every group in linker.groups { counts_once(linked.model, decision, group) })
@@ -217,155 +287,12 @@ pub proof fn groups_keep_their_rules(linker: Linker<Record, Record>, options: Op
     }
   }
 
-  claim if linker.link(options) returns linked {
-    every a in linked.decisions {
-      every b in linked.decisions { rarer_never_scores_lower(a, b) }
-    }
-  }
-
   if linker.link(options) returns linked {
     prove every decision in linked.decisions {
       every group in linker.groups { counts_once(linked.model, decision, group) }
     } by {
-      rule_of_one_group(linked.model, decision, group)
+      one_field_of_a_group_counts(linked.model, decision, group)
     }
-
-    prove every a in linked.decisions {
-      every b in linked.decisions { rarer_never_scores_lower(a, b) }
-    } by {
-      rule_of_two_scores(linked.model, a, b)
-    }
-  }
-}
-
-// Strict fields change nothing that's learned, and no decision but those that they hold back.
-pub proof fn strict_fields_only_hold_back(
-  plain: Linker<Record, Record>,
-  marked: Linker<Record, Record>,
-  options: Options,
-) {
-  require plain.strict.size == 0, marked.differs_only_in_strict(plain)
-
-  claim if plain.link(options) returns usual and marked.link(options) returns linked {
-    identical(linked.model, Model { ..usual.model, strict: marked.strict })
-      and linked.decisions.size == usual.decisions.size
-      and every i, decision in linked.decisions {
-        is_held_back_or_unchanged(linked.model, decision, usual.decisions[i])
-      }
-  }
-
-  if plain.link(options) returns usual and marked.link(options) returns linked {
-    prove every i, decision in linked.decisions {
-      is_held_back_or_unchanged(linked.model, decision, usual.decisions[i])
-    } by {
-      rule_of_holding_back(linked.model, decision, usual.model, usual.decisions[i])
-    }
-  }
-}
-
-// With the default limit on matches, strict fields neither hide a failure, change it nor cause one.
-pub proof fn strict_fields_change_no_failure(
-  plain: Linker<Record, Record>,
-  marked: Linker<Record, Record>,
-  options: Options,
-) {
-  require plain.strict.size == 0, marked.differs_only_in_strict(plain), options.max_matches is none
-
-  claim not (plain.link(options) fails _ and marked.link(options) returns _)
-  claim not (plain.link(options) returns _ and marked.link(options) fails _)
-  claim if plain.link(options) fails a and marked.link(options) fails b { a == b }
-
-  // Each failure depends on counts of the result that there'd be with no checks.
-  unchecked = without_checks(options)
-  checks_only_refuse(plain, options)
-  checks_only_refuse(marked, options)
-  if plain.link(unchecked) returns usual and marked.link(unchecked) returns linked {
-    prove every i, decision in linked.decisions {
-      counts_the_same(decision, usual.decisions[i])
-    } by {
-      rule_of_counting(linked.model, decision, usual.model, usual.decisions[i])
-    }
-
-    counts_are_the_same(linked.decisions, usual.decisions)
-  }
-}
-
-spec fn without_checks(options: Options) -> Options {
-  Options { ..options, max_matches: 1 << 56, check_equal_pairs: false }
-}
-
-proof fn checks_only_refuse(linker: Linker<Record, Record>, options: Options) {
-  require options.max_matches is none
-
-  claim if linker.link(without_checks(options)) fails problem { linker.link(options) fails problem }
-  claim if linker.link(without_checks(options)) returns linked {
-    matches = linked.decisions.count(each => each.verdict == :match or each.is_held_back)
-    if matches > linker.record_count() {
-      linker.link(options) fails :too_many_matches(count) and count == matches
-    } else if options.check_equal_pairs and linker.calls_for_refusal(linked.decisions) {
-      linker.link(options) fails :equal_pairs_rejected(pairs)
-        and pairs.are_those_of(linked.decisions)
-    } else {
-      linker.link(options) succeeds
-    }
-  }
-}
-
-// Whether two decisions add the same to each count that `link` may fail on.
-spec fn counts_the_same(a: Decision, b: Decision) -> Bool {
-  (a.verdict == :match or a.is_held_back) == (b.verdict == :match or b.is_held_back)
-    and a.evidence.size == b.evidence.size
-    and (every field, item in a.evidence { item.finding == b.evidence[field].finding })
-    and (a.verdict == b.verdict or any item in a.evidence { item.finding == :different })
-}
-
-proof fn rule_of_counting(model: Model, decision: Decision, plain: Model, usual: Decision) {
-  require follows(model, decision), follows(plain, usual)
-  require plain.strict.size == 0, identical(model, Model { ..plain, strict: model.strict })
-  require decision.pair == usual.pair
-  require every field, item in decision.evidence { item.finding == usual.evidence[field].finding }
-
-  claim counts_the_same(decision, usual)
-
-  rule_of_holding_back(model, decision, plain, usual)
-}
-
-proof fn counts_are_the_same(a: [Decision], b: [Decision]) {
-  require a.size == b.size, every i, decision in a { counts_the_same(decision, b[i]) }
-
-  claim a.count(each => each.verdict == :match or each.is_held_back)
-    == b.count(each => each.verdict == :match or each.is_held_back)
-  claim refusal.count_agreeing_on_nothing(a) == refusal.count_agreeing_on_nothing(b)
-  claim refusal.count_equal(a) == refusal.count_equal(b)
-  claim refusal.count_equal_but_rejected(a) == refusal.count_equal_but_rejected(b)
-
-  if a.size > 0 { counts_are_the_same(a[..a.size - 1], b[..b.size - 1]) }
-}
-
-// `usual` is the same pair's decision with no strict field.
-spec fn is_held_back_or_unchanged(model: Model, decision: Decision, usual: Decision) -> Bool {
-  differs = any field, item in usual.evidence {
-    model.strict.has(field) and item.finding == :different
-  }
-
-  if usual.verdict == :match and differs {
-    (review_from, match_from) = (model.thresholds.review_from, model.thresholds.match_from)
-    decision.is_held_back
-      and decision.score == match_from - 0.01
-      and decision.verdict == if review_from == match_from { :nonmatch } else { :review }
-  } else {
-    not decision.is_held_back and decision == usual
-  }
-}
-
-spec fn are_as_marked(marked: [Int], names: [Text], strict: [Text]) -> Bool {
-  (every name in strict { names.has(name) })
-    and every field, name in names { marked.has(field) == strict.has(name) }
-}
-
-spec fn are_as_declared(declared: [Group], names: [Text], together: [List<Text>]) -> Bool {
-  declared.size == together.size and every at, group in declared {
-    every field, name in names { group.has(field) == together[at].has(name) }
   }
 }
 
@@ -406,139 +333,119 @@ spec fn counts_or_is_covered(
     and decision.evidence[best].finding is :equal(_) | :close(_)
 }
 
-// What the caller's comparison says of a pair, or `missing` if either record lacks the field.
-spec fn true_grade(
-  left: [Record],
-  right: [Record],
-  pair: Pair,
-  name: Str,
-  grade: fn(Str, Int, Int) -> Grade,
-) -> Grade {
-  a = left.get(pair.left)?.get(name) else return :missing
-  b = right.get(pair.right)?.get(name) else return :missing
-  grade(name, a, b)
-}
+// --- Strict fields ---
 
-// How many records, in both lists, have one of a pair's two values in this field.
-spec fn true_holders(left: [Record], right: [Record], pair: Pair, name: Str) -> Int {
-  a = left.get(pair.left)?.get(name) else return 0
-  b = right.get(pair.right)?.get(name) else return 0
-  records_holding(a, b, values(left, name), values(right, name))
-}
+// Strict fields change nothing that's learned, and no decision but those that they hold back.
+pub proof fn strict_fields_only_hold_back(
+  plain: Linker<Record, Record>,
+  marked: Linker<Record, Record>,
+  options: Options,
+) {
+  require plain.strict.size == 0, marked.differs_only_in_strict(plain)
 
-spec fn values(records: [Record], name: Str) -> [Int?] { records.map(record => record.get(name)) }
-
-spec fn each_pair_has_one_verdict(candidates: [Pair], decided: [Decision]) -> Bool {
-  pairs = decided.map(decision => decision.pair)
-  pairs.all_distinct(pair => pair) and every pair: Pair { pairs.has(pair) == candidates.has(pair) }
-}
-
-spec fn higher_is_no_worse(a: Decision, b: Decision) -> Bool {
-  a.score < b.score or match b.verdict {
-    :match => a.verdict == :match
-    :review => a.verdict != :nonmatch
-    :nonmatch => true
-  }
-}
-
-spec fn missing_counts_for_nothing(decision: Decision) -> Bool {
-  every item in decision.evidence { item.finding != :missing or item.weight == 0 }
-}
-
-spec fn rarer_is_worth_no_less(model: Model, a: Decision, b: Decision) -> Bool {
-  a.evidence.size == model.fields.size
-    and b.evidence.size == model.fields.size
-    and every i in 0..a.evidence.size {
-      if is_as_rare(a.evidence[i].finding, b.evidence[i].finding) {
-        model.worth_alone(a, i) >= model.worth_alone(b, i)
+  claim if plain.link(options) returns usual and marked.link(options) returns linked {
+    identical(linked.model, Model { ..usual.model, strict: marked.strict })
+      and linked.decisions.size == usual.decisions.size
+      and every i, decision in linked.decisions {
+        is_held_back_or_unchanged(linked.model, decision, usual.decisions[i])
       }
+  }
+
+  if plain.link(options) returns usual and marked.link(options) returns linked {
+    prove every i, decision in linked.decisions {
+      is_held_back_or_unchanged(linked.model, decision, usual.decisions[i])
+    } by {
+      marking_holds_back_or_changes_nothing(linked.model, decision, usual.model, usual.decisions[i])
     }
+  }
 }
 
-spec fn rarer_never_scores_lower(a: Decision, b: Decision) -> Bool {
-  a.evidence.size == b.evidence.size
-    and if every i, item in a.evidence { is_as_rare(item.finding, b.evidence[i].finding) } {
-      a.score >= b.score
+// `usual` is the same pair's decision with no strict field.
+spec fn is_held_back_or_unchanged(model: Model, decision: Decision, usual: Decision) -> Bool {
+  differs = any field, item in usual.evidence {
+    model.strict.has(field) and item.finding == :different
+  }
+
+  if usual.verdict == :match and differs {
+    (review_from, match_from) = (model.thresholds.review_from, model.thresholds.match_from)
+    decision.is_held_back
+      and decision.score == match_from - 0.01
+      and decision.verdict == if review_from == match_from { :nonmatch } else { :review }
+  } else {
+    not decision.is_held_back and decision == usual
+  }
+}
+
+// With the default limit on matches, strict fields neither hide a failure, change it nor cause one.
+pub proof fn strict_fields_change_no_failure(
+  plain: Linker<Record, Record>,
+  marked: Linker<Record, Record>,
+  options: Options,
+) {
+  require plain.strict.size == 0, marked.differs_only_in_strict(plain), options.max_matches is none
+
+  claim not (plain.link(options) fails _ and marked.link(options) returns _)
+  claim not (plain.link(options) returns _ and marked.link(options) fails _)
+  claim if plain.link(options) fails a and marked.link(options) fails b { a == b }
+
+  // Each failure depends on counts of the result that there'd be with no checks.
+  unchecked = without_checks(options)
+  failures_follow_from_the_unchecked_result(plain, options)
+  failures_follow_from_the_unchecked_result(marked, options)
+  if plain.link(unchecked) returns usual and marked.link(unchecked) returns linked {
+    prove every i, decision in linked.decisions {
+      counts_the_same(decision, usual.decisions[i])
+    } by {
+      marked_decision_counts_the_same(linked.model, decision, usual.model, usual.decisions[i])
     }
-}
 
-// Whether two findings have the same grade, and the first one's values are at least as rare.
-spec fn is_as_rare(a: Finding, b: Finding) -> Bool {
-  match (a, b) {
-    (:equal(few), :equal(many)) | (:close(few), :close(many)) => few <= many
-    else => a == b
+    totals_are_the_same(linked.decisions, usual.decisions)
   }
 }
 
-spec fn evidence_adds_up(decision: Decision) -> Bool {
-  decision.score == decision.evidence.sum(item => item.weight)
-}
+// --- Failures ---
 
-spec fn a_match_agrees_on_something(decision: Decision) -> Bool {
-  decision.verdict != :match or decision.evidence.any(item => item.finding is :equal(_) | :close(_))
-}
+// With the default limit on matches, the result that there'd be with no checks decides how `link`
+// fails. Held pairs count as matches, the count that's reported is the true one, and too many
+// matches come before :equal_pairs_rejected.
+pub proof fn failures_follow_from_the_unchecked_result(
+  linker: Linker<Record, Record>,
+  options: Options,
+) {
+  require options.max_matches is none
 
-proof fn rules_of_one(model: Model, decision: Decision) {
-  require follows(model, decision)
-
-  claim missing_counts_for_nothing(decision)
-  claim evidence_adds_up(decision)
-  claim a_match_agrees_on_something(decision)
-}
-
-proof fn rules_of_two(model: Model, a: Decision, b: Decision) {
-  require follows(model, a), follows(model, b)
-
-  claim higher_is_no_worse(a, b)
-  claim rarer_is_worth_no_less(model, a, b)
-
-  prove every i, field in model.fields {
-    if is_as_rare(a.evidence[i].finding, b.evidence[i].finding) {
-      field.weigh(a.evidence[i].finding) >= field.weigh(b.evidence[i].finding)
+  claim if linker.link(without_checks(options)) fails problem { linker.link(options) fails problem }
+  claim if linker.link(without_checks(options)) returns linked {
+    matches = linked.decisions.count(each => each.verdict == :match or each.is_held_back)
+    if matches > linker.record_count() {
+      linker.link(options) fails :too_many_matches(count) and count == matches
+    } else if options.check_equal_pairs and linker.calls_for_refusal(linked.decisions) {
+      linker.link(options) fails :equal_pairs_rejected(pairs)
+        and pairs.are_those_of(linked.decisions)
+    } else {
+      linker.link(options) succeeds
     }
-  } by {
-    rule_of_one_field(field, a.evidence[i].finding, b.evidence[i].finding)
   }
 }
 
-proof fn rule_of_one_field(field: Field, a: Finding, b: Finding) {
-  claim if is_as_rare(a, b) { field.weigh(a) >= field.weigh(b) }
+// 2^56 is the largest Size, so no list of decisions can have more matches than that.
+spec fn without_checks(options: Options) -> Options {
+  Options { ..options, max_matches: 1 << 56, check_equal_pairs: false }
+}
 
-  if a is :equal(few) | :close(few) and b is :equal(many) | :close(many) and few <= many {
-    weights.rare_is_worth_no_less(field, few, many)
+// Turning check_equal_pairs on refuses just the results that meet its conditions, with their true
+// counts. Any other result stays the same, and so does any failure.
+pub proof fn check_equal_pairs_only_refuses(linker: Linker<Record, Record>, options: Options) {
+  spec on = Options { ..options, check_equal_pairs: true }
+  spec off = Options { ..options, check_equal_pairs: false }
+
+  claim not (linker.link(off) fails :equal_pairs_rejected(_))
+  claim if linker.link(off) fails problem { linker.link(on) fails problem }
+  claim if linker.link(off) returns unchecked {
+    if linker.calls_for_refusal(unchecked.decisions) {
+      linker.link(on) fails :equal_pairs_rejected(pairs) and pairs.are_those_of(unchecked.decisions)
+    } else {
+      linker.link(on) returns checked and identical(checked, unchecked)
+    }
   }
-}
-
-proof fn rule_of_one_group(model: Model, decision: Decision, group: Group) {
-  require follows(model, decision), model.groups.has(group)
-
-  claim counts_once(model, decision, group)
-
-  worths = decisions.worths_alone(model, decision.evidence)
-  best = groups.best_of(group, worths)
-  groups.sum_is_at_most_one_term(group, best, decision.evidence.map(item => item.weight))
-}
-
-proof fn rule_of_two_scores(model: Model, a: Decision, b: Decision) {
-  require follows(model, a), follows(model, b)
-
-  claim rarer_never_scores_lower(a, b)
-
-  if every i, item in a.evidence { is_as_rare(item.finding, b.evidence[i].finding) } {
-    rules_of_two(model, a, b)
-    groups.more_worth_never_adds_less(
-      model.groups,
-      decisions.worths_alone(model, a.evidence),
-      decisions.worths_alone(model, b.evidence),
-    )
-  }
-}
-
-proof fn rule_of_holding_back(model: Model, decision: Decision, plain: Model, usual: Decision) {
-  require follows(model, decision), follows(plain, usual)
-  require plain.strict.size == 0, identical(model, Model { ..plain, strict: model.strict })
-  require decision.pair == usual.pair
-  require every field, item in decision.evidence { item.finding == usual.evidence[field].finding }
-
-  claim is_held_back_or_unchanged(model, decision, usual)
 }
