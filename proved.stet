@@ -116,7 +116,6 @@ pub fn link_lists(
   var linker = Linker.new(left, right, candidates)
   spec pairs = linker.candidates
   for done, name in names {
-    invariant linker.has_lists(left, right), identical(linker.candidates, pairs)
     invariant linker.field_names() == names[..done],
       linker.groups.size == 0,
       linker.strict.size == 0
@@ -141,21 +140,14 @@ pub fn link_lists(
     )
   }
 
-  spec compared = linker
   for done, group in together {
     invariant linker.field_names() == names, identical(linker.candidates, pairs)
-    invariant every field in 0..names.size {
-      every i in 0..pairs.size { linker.finding(field, i) == compared.finding(field, i) }
-    }
-
     invariant are_as_declared(linker.groups, names, together[..done]), linker.strict.size == 0
 
     linker.group(group)
   }
 
-  spec grouped = linker
   for done, name in strict {
-    invariant linker.differs_only_in_strict(grouped)
     invariant are_as_marked(linker.strict, names, strict[..done])
 
     linker.mark_strict(name)
