@@ -17,7 +17,6 @@
 ## Other rules
 
 ### Scores and verdicts
-- A record may match several others.
 - Weights, scores and thresholds are rounded to a hundredth of a bit. A score that's exactly on a threshold gets the better verdict.
 - A match needs a score above 0, however good the prior odds are.
 - `close` may be worth more than `equal`, if the data says so.
